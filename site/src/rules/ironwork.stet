@@ -1,0 +1,94 @@
+// What it means for a loop of beads to circle a post, or to lie over a rail.
+//
+// Every railing and post stands in the plane z = 0. So both questions are answered from the places
+// where the loop passes through that plane, on its way from the street's side to the house's side
+// or back.
+import ./vector { Vector }
+
+pub const post_height = 44.0
+
+// A post stands on a rail. y points down, so its tip is less than its foot.
+pub data Post { x: F64, tip: F64, foot: F64 }
+
+// `rail` is the height of the handrail, and `posts` says how far along the street each post is.
+pub data Railing { left: F64, right: F64, rail: F64, posts: List<F64> }
+
+pub fn Railing.post_at(self, x: F64) -> Post { Post { x, tip: @rail - post_height, foot: @rail } }
+
+// `turn` is 1 where the string comes out toward the street, and -1 where it goes in.
+data Crossing { x: F64, y: F64, turn: Int }
+
+// Where the string from bead `i` to the next one passes through the plane, if it does.
+fn crossing_after(points: [Vector], i: Size) -> Crossing? {
+  require i < points.size
+
+  from = points[i]
+  to = points[if i + 1 == points.size { 0 } else { i + 1 }]
+  comes_out = from.z < 0.0 <= to.z
+  goes_in = to.z < 0.0 <= from.z
+  if not (comes_out or goes_in) { return none }
+  share = from.z / (from.z - to.z)
+  Crossing {
+    x: between(from.x, to.x, share),
+    y: between(from.y, to.y, share),
+    turn: if comes_out { 1 } else { -1 },
+  }
+}
+
+// Rounding can't carry the answer beyond either end.
+fn between(from: F64, to: F64, share: F64) -> F64 {
+  at = from + (to - from) * share
+  if from <= at <= to or to <= at <= from { at } else { from }
+}
+
+// A loop encloses a post if it passes it on both sides, between its foot and its tip, going in on
+// one side and coming out on the other. String that goes in and comes straight back cancels out, so
+// a loop that's only folded round a post doesn't enclose it.
+pub fn encloses(points: [Vector], post: Post) -> Bool {
+  claim if result { surrounds(points, post) }
+
+  var on_left = 0, on_right = 0
+  for i in 0..points.size {
+    invariant on_left == 0 or points.any(point => point.x < post.x)
+    invariant on_right == 0 or points.any(point => point.x > post.x)
+    invariant on_left == 0 or (straddles(points) and reaches(points, post))
+
+    crossing = crossing_after(points, i) else continue
+    if not post.tip < crossing.y < post.foot { continue }
+    if crossing.x < post.x { on_left += crossing.turn }
+    if crossing.x > post.x { on_right += crossing.turn }
+  }
+
+  on_left != 0 and on_left == -on_right
+}
+
+// What anyone would ask of a ringer, without knowing how it's judged: there are beads to the left
+// and right of the post, in front of it and behind it, and the loop is neither floating over it nor
+// lying below it.
+pub spec fn surrounds(points: [Vector], post: Post) -> Bool {
+  points.any(point => point.x < post.x)
+    and points.any(point => point.x > post.x)
+    and straddles(points)
+    and reaches(points, post)
+}
+
+pub spec fn straddles(points: [Vector]) -> Bool {
+  points.any(point => point.z >= 0.0) and points.any(point => point.z < 0.0)
+}
+
+spec fn reaches(points: [Vector], post: Post) -> Bool {
+  points.any(point => point.y > post.tip) and points.any(point => point.y < post.foot)
+}
+
+// Whether the loop passes over the rail, and no higher than the posts that stand on it.
+pub fn lies_over(points: [Vector], railing: Railing) -> Bool {
+  claim if result { straddles(points) }
+
+  for i in 0..points.size {
+    crossing = crossing_after(points, i) else continue
+    is_along = railing.left <= crossing.x <= railing.right
+    if is_along and railing.rail - post_height < crossing.y < railing.rail { return true }
+  }
+
+  false
+}
