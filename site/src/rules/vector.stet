@@ -7,6 +7,11 @@ pub fn Vector.dot(self, other: Vector) -> F64 { @x * other.x + @y * other.y + @z
 pub fn Vector.length(self) -> F64 { @dot(self).sqrt() }
 pub fn Vector.distance_to(self, other: Vector) -> F64 { (other - self).length() }
 
+pub fn Vector.limited_to(self, most: F64) -> Vector {
+  length = @length()
+  if length > most { self * (most / length) } else { self }
+}
+
 pub fn middle_of(points: [Vector]) -> Vector {
   var total = Vector {}
   for point in points { total += point }

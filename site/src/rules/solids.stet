@@ -1,0 +1,73 @@
+// The things in the street that a bead can't pass through.
+import ./ironwork { Railing }
+import ./street
+import ./vector { Vector }
+
+// How near a bead's middle can come to a solid. Neighboring beads are much less than twice this
+// apart, so a post or a rail can't slip between two beads.
+pub const clearance = 7.0
+
+// A box, which may be as thin as a sheet or a rod. `clearance` rounds its edges. `grip` is its
+// friction.
+pub data Solid { low: Vector, high: Vector, grip: F64 }
+
+const far = 100_000.0
+const wall = -street.balcony_depth
+
+const pavement = Solid {
+  low: Vector { x: -far, y: street.ground, z: -far },
+  high: Vector { x: far, y: far, z: far },
+  grip: 1.0,
+}
+
+const house_fronts = Solid {
+  low: Vector { x: -far, y: -far, z: -far },
+  high: Vector { x: far, y: far, z: wall },
+  grip: 0.0,
+}
+
+const everything: List<Solid> =
+  [pavement, house_fronts][..] + street.balconies.flat_map(balcony => parts_of(balcony.railing))
+
+fn parts_of(railing: Railing) -> List<Solid> {
+  floor = railing.rail + street.railing_height
+  var parts: List<Solid> = [
+    Solid {
+      low: Vector { x: railing.left, y: railing.rail },
+      high: Vector { x: railing.right, y: floor + street.frieze_height },
+      grip: 0.3,
+    },
+    Solid {
+      low: Vector { x: railing.left, y: floor, z: wall },
+      high: Vector { x: railing.right, y: floor },
+      grip: 1.0,
+    },
+  ]
+
+  for x in railing.posts {
+    post = railing.post_at(x)
+    parts.push(Solid {
+      low: Vector { x, y: post.tip },
+      high: Vector { x, y: post.foot },
+      grip: 0.0,
+    })
+  }
+
+  parts
+}
+
+pub fn Solid.nearest_to(self, point: Vector) -> Vector {
+  Vector {
+    x: point.x.clamp(@low.x, @high.x),
+    y: point.y.clamp(@low.y, @high.y),
+    z: point.z.clamp(@low.z, @high.z),
+  }
+}
+
+pub fn Solid.is_within(self, distance: F64, point: Vector) -> Bool {
+  @nearest_to(point).distance_to(point) < distance
+}
+
+pub fn near(point: Vector, distance: F64) -> List<Solid> {
+  everything.filter(solid => solid.is_within(distance, point))
+}
