@@ -38,6 +38,10 @@ pub fn Cord.middle(self) -> Vector { vector.middle_of(@points) }
 // The solids that the cord could reach in the next few steps.
 pub fn Cord.surroundings(self) -> List<Solid> { solids.near(@middle(), length / 2.0) }
 
+pub fn Cord.meets(self, solid: Solid) -> Bool {
+  @points.any(point => solid.is_within(clearance, point))
+}
+
 // `drag` is the share of its speed that a bead would lose in a second.
 pub fn Cord.step(edit self, surroundings: [Solid], drag: F64) {
   @coast(drag)
@@ -46,8 +50,6 @@ pub fn Cord.step(edit self, surroundings: [Solid], drag: F64) {
   @is_touching = false
   for solid in surroundings { @push_out_of(solid) }
 }
-
-pub fn Cord.nudge(edit self, bead: Int, by: Vector) { @points[bead] += by }
 
 fn Cord.coast(edit self, drag: F64) {
   kept = max(0.0, 1.0 - drag * step_seconds)

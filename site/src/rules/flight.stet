@@ -7,7 +7,7 @@ import ./vector { Vector }
 const headroom = 52.0
 
 // It ends a little in front of the railings too, so that most of the beads hang where they show.
-const landing_depth = 6.0
+const landing_depth = 12.0
 
 // How fast the loop is sinking at the end, in units for each whole flight.
 const final_sink = 80.0

@@ -13,7 +13,7 @@ test "a flight ends over the aim, sinking straight down" (x: i16, y: u8) {
   var flight = Flight(thrown, aim)
   flight.advance(2.0)
   expect flight.is_over()
-  expect vector.middle_of(flight.points()).distance_to(aim + Vector { y: -52.0, z: 6.0 }) < 1e-6
+  expect vector.middle_of(flight.points()).distance_to(aim + Vector { y: -52.0, z: 12.0 }) < 1e-6
   velocity = flight.velocity()
   expect velocity.x == 0.0 and velocity.z == 0.0 and velocity.y > 0.0
 }

@@ -35,7 +35,7 @@ fn parts_of(railing: Railing) -> List<Solid> {
     Solid {
       low: Vector { x: railing.left, y: railing.rail },
       high: Vector { x: railing.right, y: floor + street.frieze_height },
-      grip: 0.3,
+      grip: 0.6,
     },
     Solid {
       low: Vector { x: railing.left, y: floor, z: wall },

@@ -7,7 +7,7 @@ import ./vector { Vector }
 
 // A loop is two straight sides with a half circle at each end. These are the limits of that
 // circle's radius, which is the loop's opening. At its widest the sides are gone.
-pub const narrowest = 8.0
+pub const narrowest = 5.0
 pub const widest = cord.length / tau
 
 // An opening from which a fair throw drops cleanly over a post.
