@@ -22,6 +22,8 @@ fn at_rest(seconds: F64, aim: Vector) -> Necklace {
   necklace
 }
 
+fn best_catch(necklace: Necklace) -> Catch? { judge([necklace])[0] }
+
 test "an open loop that's aimed at a post is a ringer, and not a drape as well" {
   necklace = at_rest(1.0, post)
   expect is_ringer(necklace, railing) and is_draped(necklace, railing)

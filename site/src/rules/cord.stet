@@ -38,6 +38,15 @@ pub fn Cord.middle(self) -> Vector { vector.middle_of(@points) }
 // The solids that the cord could reach in the next few steps.
 pub fn Cord.surroundings(self) -> List<Solid> { solids.near(@middle(), length / 2.0) }
 
+pub fn Cord.bead_nearest(self, target: Vector) -> Size {
+  var nearest: Size = 0
+  for i, point in @points {
+    if point.distance_to(target) < @points[nearest].distance_to(target) { nearest = i }
+  }
+
+  nearest
+}
+
 pub fn Cord.meets(self, solid: Solid) -> Bool {
   @points.any(point => solid.is_within(clearance, point))
 }
@@ -49,6 +58,21 @@ pub fn Cord.step(edit self, surroundings: [Solid], drag: F64) {
   @tighten()
   @is_touching = false
   for solid in surroundings { @push_out_of(solid) }
+}
+
+// A bead's neighbors go part of the way with it, or a heavy chain would pull it away from them.
+pub fn Cord.nudge(edit self, bead: Int, by: Vector) {
+  @points[bead] += by
+  @points[(bead + 1) % bead_count] += by / 2.0
+  @points[(bead + bead_count - 1) % bead_count] += by / 2.0
+}
+
+// Draws the beads gently toward the plane at this depth, so that a dangling loop turns to face the
+// street.
+pub fn Cord.flatten(edit self, depth: F64) {
+  for edit point in @points {
+    point.z += (depth - point.z) * 60.0 * step_seconds * step_seconds
+  }
 }
 
 fn Cord.coast(edit self, drag: F64) {

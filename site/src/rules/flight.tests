@@ -8,8 +8,8 @@ test "a flight starts from just where the beads were" {
   }
 }
 
-test "a flight ends over the aim, sinking straight down" (x: i16, y: u8) {
-  aim = Vector { x: F64(x) / 30.0, y: F64(y) * 2.5 }
+test "a flight ends over an aim in open air, sinking straight down" (x: u8, y: u8) {
+  aim = Vector { x: 300.0 - F64(x) * 4.0, y: F64(y) * 2.5 }
   var flight = Flight(thrown, aim)
   flight.advance(2.0)
   expect flight.is_over()
@@ -26,4 +26,10 @@ test "the loop keeps its shape in the air" {
   for (a, b) in [(0, 14), (7, 21), (3, 4)] {
     expect points[a].distance_to(points[b]).is_near(thrown[a].distance_to(thrown[b]), 1e-6)
   }
+}
+
+test "a throw at a railing's face arrives below the rail, and one at the rail arrives above it" {
+  expect arrival_height(Vector { x: 500.0, y: 395.0 }) == 343.0
+  expect arrival_height(Vector { x: 500.0, y: 440.0 }) == 410.0
+  expect arrival_height(Vector { x: 500.0, y: 540.0 }) == 488.0
 }

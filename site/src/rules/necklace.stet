@@ -1,5 +1,5 @@
 // A necklace that has left the rider's hand. It flies, falls, and comes to rest.
-import ./beads { Bead }
+import ./beads { Bead, bead_count }
 import ./cord { Cord }
 import ./flight { Flight }
 import ./solids { Solid }
@@ -9,6 +9,16 @@ import ./vector { Vector }
 const stillness_distance = 1.5
 const stillness_seconds = 0.3
 
+// A chain dangles just in front of the railings.
+const dangling_depth = 9.0
+
+// How fast a necklace that has just been caught is drawn up to the one that caught it.
+const reel_speed = 140.0
+
+// One of this necklace's beads has caught on a bead of the necklace at position `onto`. `slack` is
+// how far apart they may still be.
+pub data Hook { onto: Size, their_bead: Size, own_bead: Size, slack: F64 }
+
 // `opening` is how wide the loop was when it was let go. `settled` is where the beads were when it
 // last came to rest, and is none until it has.
 pub type Necklace {
@@ -16,6 +26,7 @@ pub type Necklace {
   pub readonly opening: F64,
   pub readonly cord: Cord,
   pub readonly settled: List<Vector>? = none,
+  pub readonly hook: Hook? = none,
   flight: Flight?,
   watched: List<Vector>,
   still_seconds: F64 = 0.0,
@@ -49,12 +60,21 @@ fn Necklace.fly(edit self, surroundings: [Solid]) {
   }
 }
 
-// The longer a necklace has hung from something, the more it's slowed. So it swings freely at
-// first, and yet the player never waits long for a score.
 fn Necklace.fall(edit self, surroundings: [Solid]) {
-  is_held = @cord.is_touching
+  if edit @hook is some(hook) {
+    hook.slack = max(0.0, hook.slack - reel_speed * cord.step_seconds)
+    @cord.flatten(dangling_depth)
+  }
+
+  is_held = @cord.is_touching or @hook is not none
   if is_held { @swinging_seconds += cord.step_seconds }
-  @cord.step(surroundings, if is_held { 3.0 + 12.0 * @swinging_seconds.powi(2) } else { 1.0 })
+  @cord.step(surroundings, if is_held { drag_after(@swinging_seconds) } else { 1.0 })
+}
+
+// A necklace swings freely for a moment, and then has the drag that stops a chain soonest. More
+// than that would make it creep, so that's kept for one that still hasn't stopped seconds later.
+fn drag_after(swinging_seconds: F64) -> F64 {
+  min(3.0 + 6.0 * swinging_seconds, 6.0) + 200.0 * max(0.0, swinging_seconds - 3.0)
 }
 
 // Notices whether the necklace has come to rest, `seconds` after the last look.
@@ -76,4 +96,38 @@ fn Necklace.has_strayed(self) -> Bool {
   }
 
   false
+}
+
+// The bead on which another necklace can catch. A link's is opposite its own hook, even while it's
+// swinging. Any other's is its lowest on the street's side of the ironwork.
+pub fn Necklace.tail(self) -> Size? {
+  if @hook is some(hook) { return (hook.own_bead + bead_count / 2) % bead_count }
+  var lowest: Size? = none, depth = F64.min_value()
+  for i, point in @cord.points {
+    if point.z > 0.0 and point.y > depth { (lowest, depth) = (i, point.y) }
+  }
+
+  lowest
+}
+
+// A necklace that's caught on another, or dropped by it, has to settle all over again.
+pub fn Necklace.set_hook(edit self, hook: Hook?) {
+  claim @beads == old @beads
+
+  @hook = hook
+  @settled = none
+  @stir()
+}
+
+pub fn Necklace.stir(edit self) {
+  claim @beads == old @beads
+
+  @still_seconds = 0.0
+  @swinging_seconds = 0.0
+}
+
+pub fn Necklace.nudge(edit self, bead: Int, by: Vector) {
+  claim @beads == old @beads
+
+  @cord.nudge(bead, by)
 }

@@ -1,0 +1,112 @@
+// All the necklaces that have been thrown, and how they catch and pull on each other.
+import ./cord
+import ./ironwork
+import ./necklace { Hook, Necklace }
+import ./street
+import ./vector { Vector }
+
+const steps_a_tick = 4
+pub const tick_seconds = cord.step_seconds * F64(steps_a_tick)
+
+// A tail that's nearer the pavement than this leaves no room for another necklace.
+const least_headroom = 60.0
+
+// The dangling end of the necklace at position `necklace`, on which another could catch.
+pub data Tail { necklace: Size, bead: Size, at: Vector }
+
+pub fn tick(edit necklaces: List<Necklace>) {
+  moving = moving_ones(necklaces)
+  surroundings = moving.map(i => necklaces[i].cord.surroundings())
+  for _ in 0..steps_a_tick {
+    for at, i in moving { necklaces[i].step(surroundings[at]) }
+    for i in moving { pull_on_hook(edit necklaces, i) }
+  }
+
+  for i in moving {
+    necklaces[i].watch(tick_seconds)
+    if necklaces[i].hook is some(hook) {
+      if not is_hung(necklaces[hook.onto]) { necklaces[i].set_hook(none) }
+    } else {
+      try_to_catch(edit necklaces, i)
+    }
+  }
+}
+
+// Necklaces at rest are left alone, but a chain moves for as long as any of its links does.
+fn moving_ones(necklaces: [Necklace]) -> List<Size> {
+  var moves = necklaces.map(necklace => not necklace.is_still())
+  for i, necklace in reverse necklaces {
+    if moves[i] and necklace.hook is some(hook) { moves[hook.onto] = true }
+  }
+
+  var found = List<Size>()
+  for i, necklace in necklaces {
+    if necklace.hook is some(hook) and moves[hook.onto] { moves[i] = true }
+    if moves[i] { found.push(i) }
+  }
+
+  found
+}
+
+// A hook pulls both ways, so the weight of a chain can drag a drape off its rail.
+fn pull_on_hook(edit necklaces: List<Necklace>, i: Size) {
+  hook = necklaces[i].hook else return
+  gap = necklaces[hook.onto].cord.points[hook.their_bead] - necklaces[i].cord.points[hook.own_bead]
+  pull = (gap - gap.limited_to(hook.slack)) / 2.0
+  necklaces[i].nudge(hook.own_bead, pull)
+  necklaces[hook.onto].nudge(hook.their_bead, -pull)
+}
+
+fn is_hung(necklace: Necklace) -> Bool {
+  if necklace.is_flying() { return false }
+  necklace.hook is not none
+    or street.balconies.any(balcony => ironwork.lies_over(necklace.cord.points, balcony.railing))
+}
+
+// A necklace carries just one other, so each chain has one tail, at its very end.
+pub fn tails(necklaces: [Necklace]) -> List<Tail> {
+  var is_free = List.filled(necklaces.size, true)
+  for necklace in necklaces {
+    if necklace.hook is some(hook) { is_free[hook.onto] = false }
+  }
+
+  var found = List<Tail>()
+  for i, necklace in necklaces {
+    bead = necklace.tail() else continue
+    at = necklace.cord.points[bead]
+    dangles = necklace.hook is not none or (necklace.settled is not none and is_hung(necklace))
+    if is_free[i] and dangles and at.y < street.ground - least_headroom {
+      found.push(Tail { necklace: i, bead, at })
+    }
+  }
+
+  found
+}
+
+fn Tail.offset_from(self, point: Vector) -> F64 { (@at.x - point.x).hypot(@at.y - point.y) }
+
+// A falling loop catches on an earlier necklace's tail if that comes within its opening.
+fn try_to_catch(edit necklaces: List<Necklace>, i: Size) {
+  falling = necklaces[i]
+  middle = falling.cord.middle()
+  if falling.is_flying() or middle.z < 0.0 or middle.y > street.ground - least_headroom { return }
+  if is_hung(falling) { return }
+  within_reach = tails(necklaces).filter(tail => {
+    tail.necklace < i and tail.offset_from(middle) < falling.opening
+  })
+
+  tail = within_reach.min_by(tail => tail.offset_from(middle).ordered_bits()) else return
+  own_bead = falling.cord.bead_nearest(tail.at)
+  slack = falling.cord.points[own_bead].distance_to(tail.at)
+  necklaces[i].set_hook(Hook { onto: tail.necklace, their_bead: tail.bead, own_bead, slack })
+  stir_chain(edit necklaces, tail.necklace)
+}
+
+fn stir_chain(edit necklaces: List<Necklace>, lowest: Size) {
+  var at = lowest
+  loop {
+    necklaces[at].stir()
+    hook = necklaces[at].hook else return
+    at = hook.onto
+  }
+}

@@ -1,0 +1,156 @@
+import ./beads
+import ./catches { Catch, Kind }
+import ./twirl { Twirl }
+
+const railing = street.balconies[1].railing
+const post = Vector { x: railing.posts[0], y: railing.rail - 22.0 }
+const bare_rail = post + Vector { x: 90.0 }
+const open = 1.0
+const twisted = 1.65
+
+fn launch(edit necklaces: List<Necklace>, seconds: F64, aim: Vector) {
+  twirl = Twirl { seconds }
+  points = twirl.shape().map(bead => bead + Vector { x: 700.0, y: 500.0, z: 200.0 })
+  necklaces.push(Necklace(beads.strand(necklaces.size), points, twirl.opening(), aim))
+}
+
+// Returns how many seconds it took.
+fn settle(edit necklaces: List<Necklace>) -> F64 {
+  var seconds = 0.0
+  while not moving_ones(necklaces).is_empty() and seconds < 60.0 {
+    tick(edit necklaces)
+    seconds += tick_seconds
+  }
+
+  seconds
+}
+
+fn throw(edit necklaces: List<Necklace>, seconds: F64, aim: Vector) {
+  launch(edit necklaces, seconds, aim)
+  _ = settle(edit necklaces)
+}
+
+fn last_tail(necklaces: [Necklace]) -> Vector {
+  (tails(necklaces).last() else panic("nothing is hanging")).at
+}
+
+fn kinds(necklaces: [Necklace]) -> List<Kind?> { catches.judge(necklaces).map(held => held?.kind) }
+
+fn ringer_with_links(count: Int) -> List<Necklace> {
+  var necklaces = List<Necklace>()
+  throw(edit necklaces, open, post)
+  for _ in 0..count { throw(edit necklaces, open, last_tail(necklaces)) }
+  necklaces
+}
+
+test "each link of a chain is worth more than the one above it" {
+  necklaces = ringer_with_links(4)
+  expect kinds(necklaces) == [:ringer, :link(1), :link(2), :link(3), :link(4)]
+  expect catches.judge(necklaces).map(catches.points) == [100, 50, 100, 150, 200]
+  expect catches.judge(necklaces).all(held => held?.balcony == 1)
+}
+
+test "a chain has one tail, until it reaches the pavement" {
+  expect tails(ringer_with_links(2)).map(tail => tail.necklace) == [2]
+  expect tails(ringer_with_links(4)).is_empty()
+}
+
+test "a twisted loop falls past a tail that an open one catches" {
+  for (seconds, kind) in [(open, some(Kind.link(2))), (twisted, none)] {
+    var necklaces = ringer_with_links(1)
+    throw(edit necklaces, seconds, last_tail(necklaces) + Vector { x: 18.0 })
+    expect kinds(necklaces)[2] == kind
+  }
+}
+
+test "a link drags a drape off its rail, and both score nothing" {
+  var necklaces = List<Necklace>()
+  throw(edit necklaces, open, bare_rail)
+  expect kinds(necklaces) == [:drape]
+  throw(edit necklaces, open, last_tail(necklaces))
+  expect kinds(necklaces) == [none, none]
+  expect necklaces.all(necklace => necklace.cord.middle().y > street.ground - 30.0)
+}
+
+test "a ringer keeps its points while a new link swings from it" {
+  var necklaces = ringer_with_links(1)
+  launch(edit necklaces, open, last_tail(necklaces) + Vector { x: 20.0 })
+  while not moving_ones(necklaces).is_empty() {
+    tick(edit necklaces)
+    expect kinds(necklaces)[..2] == [:ringer, :link(1)]
+  }
+
+  expect kinds(necklaces)[2] == :link(2)
+}
+
+test "a second ringer on a post doesn't become a link of the first" {
+  var necklaces = ringer_with_links(0)
+  for _ in 0..3 { throw(edit necklaces, open, post) }
+  expect kinds(necklaces) == [:ringer, :ringer, :ringer, :ringer]
+  expect necklaces.all(necklace => necklace.hook is none)
+}
+
+test "of two loops that fall on one tail together, only one catches it" {
+  var necklaces = ringer_with_links(1)
+  aim = last_tail(necklaces)
+  for _ in 0..2 { launch(edit necklaces, open, aim) }
+  _ = settle(edit necklaces)
+  expect necklaces.count(necklace => necklace.hook?.onto == 1) == 1
+  expect kinds(necklaces)[..3] == [:ringer, :link(1), :link(2)]
+}
+
+data Toss { hundredths: u8, x: i8, y: u8, at_tail: Bool, ticks: u8 }
+
+test "however they're thrown, necklaces come to rest unbroken" (tosses: [Toss; 6]) {
+  set_time_limit(120s)
+  expect_rest_after(tosses)
+}
+
+test "a flurry of throws at one tail comes to rest unbroken" {
+  for flurry in [[13, 15, 0, 12, 0], [168, 0, 168, 149, 168]] {
+    expect_rest_after(flurry.map(n => Toss {
+      hundredths: u8(n),
+      x: 0,
+      y: 0,
+      at_tail: true,
+      ticks: 1,
+    }))
+  }
+}
+
+fn expect_rest_after(tosses: [Toss]) {
+  var necklaces = ringer_with_links(0)
+  for toss in tosses {
+    anywhere = post + Vector { x: F64(toss.x), y: F64(toss.y) * 1.5 }
+    aim = if toss.at_tail { tails(necklaces).last()?.at else anywhere } else { anywhere }
+    launch(edit necklaces, F64(toss.hundredths) / 100.0 + 0.6, aim)
+    for _ in 0..toss.ticks { tick(edit necklaces) }
+  }
+
+  expect settle(edit necklaces) < 10.0
+  for necklace in necklaces {
+    points = necklace.cord.points
+    for i, point in points {
+      expect point.distance_to(points[(i + 1) % points.size]).is_near(cord.spacing, 1.0)
+    }
+  }
+}
+
+test "a loop that's still dropping over a post has no tail to catch on" {
+  var necklaces = List<Necklace>()
+  launch(edit necklaces, open, post)
+  while necklaces[0].settled is none {
+    expect tails(necklaces).is_empty()
+    tick(edit necklaces)
+  }
+
+  expect tails(necklaces).size == 1
+}
+
+test "a chain can be made from far down the street, past a lower balcony" {
+  far_railing = street.balconies[3].railing
+  var necklaces = List<Necklace>()
+  throw(edit necklaces, open, Vector { x: far_railing.posts[0], y: far_railing.rail - 22.0 })
+  for _ in 0..3 { throw(edit necklaces, open, last_tail(necklaces)) }
+  expect kinds(necklaces) == [:ringer, :link(1), :link(2), :link(3)]
+}
