@@ -2,7 +2,7 @@
 // out afresh from where the beads are, so a necklace that slips off takes its points with it.
 import ./cord
 import ./ironwork { Railing }
-import ./necklace { Hook, Necklace }
+import ./necklace { Necklace }
 import ./street
 
 // A link hangs from a chain of this many other necklaces.
@@ -28,6 +28,17 @@ pub fn points(held: Catch?) -> Int { held?.kind.points() else 0 }
 
 // A catch counts if the necklace held it when it came to rest, and is holding it still.
 pub fn is_ringer(necklace: Necklace, railing: Railing) -> Bool {
+  claim result
+    == (necklace.settled is some(rest) and any x in railing.posts {
+      ironwork.encloses(rest, railing.post_at(x))
+        and ironwork.encloses(necklace.cord.points, railing.post_at(x))
+    })
+
+  // A loop that has left the post, or that's only near one, is never a ringer.
+  claim if result {
+    any x in railing.posts { ironwork.surrounds(necklace.cord.points, railing.post_at(x)) }
+  }
+
   settled = necklace.settled else return false
   railing.posts.any(x => {
     post = railing.post_at(x)
@@ -36,20 +47,38 @@ pub fn is_ringer(necklace: Necklace, railing: Railing) -> Bool {
 }
 
 pub fn is_draped(necklace: Necklace, railing: Railing) -> Bool {
+  claim if result {
+    necklace.settled is not none and ironwork.straddles(necklace.cord.points)
+  }
+
   settled = necklace.settled else return false
   ironwork.lies_over(settled, railing) and ironwork.lies_over(necklace.cord.points, railing)
 }
 
-// The catch that a necklace has on an earlier one, given what each of those is holding.
-fn link_of(necklace: Necklace, necklaces: [Necklace], earlier: [Catch?]) -> Catch? {
-  hook = try necklace.hook
-  anchor = try (try earlier.get(hook.onto))
-  if necklace.settled is none or not is_joined(necklace, hook, necklaces[hook.onto]) { return none }
-  Catch { kind: :link(anchor.kind.chain_size()), balcony: anchor.balcony }
+// Gives each necklace its one best catch, or none. They're in the order that they were thrown.
+pub fn judge(necklaces: [Necklace]) -> List<Catch?> {
+  claim result.size == necklaces.size
+  claim every i in 0..necklaces.size { is_fair(result[i], necklaces[i], necklaces, result[..i]) }
+
+  var judged = List<Catch?>()
+  for i, necklace in necklaces {
+    invariant judged.size == i
+    invariant every j in 0..i { is_fair(judged[j], necklaces[j], necklaces, judged[..j]) }
+
+    judged.push(best_catch(necklace, necklaces, judged))
+  }
+
+  judged
 }
 
-fn is_joined(necklace: Necklace, hook: Hook, other: Necklace) -> Bool {
-  necklace.cord.points[hook.own_bead].distance_to(other.cord.points[hook.their_bead]) < cord.spacing
+// `earlier` has the catches of the necklaces that were thrown before this one.
+fn best_catch(necklace: Necklace, necklaces: [Necklace], earlier: [Catch?]) -> Catch? {
+  claim is_fair(result, necklace, necklaces, earlier)
+
+  on_iron = ironwork_catch(necklace)
+  anchor = anchor_of(necklace, necklaces, earlier) else return on_iron
+  link = Catch { kind: :link(anchor.kind.chain_size()), balcony: anchor.balcony }
+  if points(link) > points(on_iron) { link } else { on_iron }
 }
 
 fn ironwork_catch(necklace: Necklace) -> Catch? {
@@ -62,14 +91,48 @@ fn ironwork_catch(necklace: Necklace) -> Catch? {
   Catch { kind: :drape, balcony }
 }
 
-// Gives each necklace its one best catch, or none. They're in the order that they were thrown.
-pub fn judge(necklaces: [Necklace]) -> List<Catch?> {
-  var judged = List<Catch?>()
-  for necklace in necklaces {
-    on_iron = ironwork_catch(necklace)
-    on_chain = link_of(necklace, necklaces, judged)
-    judged.push(if points(on_chain) > points(on_iron) { on_chain } else { on_iron })
+// The catch of the earlier necklace that this one has settled on, if they're still joined.
+fn anchor_of(necklace: Necklace, necklaces: [Necklace], earlier: [Catch?]) -> Catch? {
+  // Nothing scores for hanging from a necklace that's holding nothing itself.
+  claim if result is some(anchor) {
+    necklace.settled is not none
+      and necklace.hook is some(hook)
+      and earlier.get(hook.onto) == some(some(anchor))
   }
 
-  judged
+  hook = try necklace.hook
+  anchor = try earlier.get(hook.onto)
+  own_bead = necklace.cord.points[hook.own_bead]
+  their_bead = necklaces[hook.onto].cord.points[hook.their_bead]
+  if necklace.settled is not none and own_bead.distance_to(their_bead) < cord.spacing {
+    anchor
+  } else {
+    none
+  }
+}
+
+// The necklace really holds the catch that it was given, and holds none that's worth more.
+pub spec fn is_fair(
+  given: Catch?,
+  necklace: Necklace,
+  necklaces: [Necklace],
+  earlier: [Catch?],
+) -> Bool {
+  anchor = anchor_of(necklace, necklaces, earlier)
+  is_held = if given is some(held) {
+    match held.kind {
+      :ringer => is_ringer(necklace, street.balconies[held.balcony].railing)
+      :drape => is_draped(necklace, street.balconies[held.balcony].railing)
+      :link(above) => anchor?.kind.chain_size() == above and anchor?.balcony == held.balcony
+    }
+  } else {
+    true
+  }
+
+  rings = street.balconies.any(balcony => is_ringer(necklace, balcony.railing))
+  drapes = street.balconies.any(balcony => is_draped(necklace, balcony.railing))
+  is_held
+    and (if rings { points(given) >= 100 })
+    and (if drapes { points(given) >= 25 })
+    and (if anchor is some(above) { points(given) >= 50 * above.kind.chain_size() })
 }

@@ -22,42 +22,42 @@ fn at_rest(seconds: F64, aim: Vector) -> Necklace {
   necklace
 }
 
-fn best_catch(necklace: Necklace) -> Catch? { judge([necklace])[0] }
+fn catch_of(necklace: Necklace) -> Catch? { judge([necklace])[0] }
 
 test "an open loop that's aimed at a post is a ringer, and not a drape as well" {
   necklace = at_rest(1.0, post)
   expect is_ringer(necklace, railing) and is_draped(necklace, railing)
-  expect best_catch(necklace) == Catch { kind: :ringer, balcony: 0 }
-  expect points(best_catch(necklace)) == 100
+  expect catch_of(necklace) == Catch { kind: :ringer, balcony: 0 }
+  expect points(catch_of(necklace)) == 100
 }
 
 test "an open loop forgives an aim that a twisted one doesn't" {
   for aside in [-16.0, 16.0] {
-    expect points(best_catch(at_rest(1.0, post + Vector { x: aside }))) == 100
-    expect points(best_catch(at_rest(1.65, post + Vector { x: aside }))) == 25
+    expect points(catch_of(at_rest(1.0, post + Vector { x: aside }))) == 100
+    expect points(catch_of(at_rest(1.65, post + Vector { x: aside }))) == 25
   }
 }
 
 test "a loop that's wide enough rings the post, at any moment" (milliseconds: u16) {
   seconds = F64(milliseconds) / 1000.0
-  if Twirl { seconds }.stage() == :open { expect points(best_catch(at_rest(seconds, post))) == 100 }
+  if Twirl { seconds }.stage() == :open { expect points(catch_of(at_rest(seconds, post))) == 100 }
 }
 
 test "a loop between two posts is a drape" {
-  expect best_catch(at_rest(1.0, post + Vector { x: 50.0 })) == Catch { kind: :drape, balcony: 0 }
+  expect catch_of(at_rest(1.0, post + Vector { x: 50.0 })) == Catch { kind: :drape, balcony: 0 }
 }
 
 test "a loop that's thrown under the balcony holds nothing" {
-  expect best_catch(at_rest(1.0, post + Vector { y: 200.0 })) is none
+  expect catch_of(at_rest(1.0, post + Vector { y: 200.0 })) is none
 }
 
 test "a ringer doesn't count until it has settled" {
   var necklace = thrown(1.0, post)
   while not ironwork.encloses(necklace.cord.points, railing.post_at(post.x)) { step(edit necklace) }
   while not necklace.is_still() {
-    expect best_catch(necklace) is none
+    expect catch_of(necklace) is none
     step(edit necklace)
   }
 
-  expect points(best_catch(necklace)) == 100
+  expect points(catch_of(necklace)) == 100
 }
