@@ -14,7 +14,14 @@ const least_headroom = 60.0
 // The dangling end of the necklace at position `necklace`, on which another could catch.
 pub data Tail { necklace: Size, bead: Size, at: Vector }
 
+// The necklaces are the same ones as before, each with the same beads in the same order.
+pub spec fn are_the_same(now: [Necklace], before: [Necklace]) -> Bool {
+  now.size == before.size and every i in 0..now.size { now[i].beads == before[i].beads }
+}
+
 pub fn tick(edit necklaces: List<Necklace>) {
+  claim are_the_same(necklaces, old necklaces)
+
   moving = moving_ones(necklaces)
   surroundings = moving.map(i => necklaces[i].cord.surroundings())
   for _ in 0..steps_a_tick {

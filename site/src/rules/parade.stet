@@ -1,0 +1,110 @@
+// One ride down the street: the float, the rider's hand, and all that's been thrown.
+import ./beads { Bead }
+import ./catches { Catch }
+import ./necklace { Necklace }
+import ./street
+import ./tangle
+import ./twirl { Twirl }
+import ./vector { Vector }
+
+pub const supply = 36
+
+pub const start = 200.0
+pub const finish = street.end - 260.0
+
+const walking_speed = 58.0
+const hurrying_speed = 1100.0
+
+// The loop opens and shuts faster as the parade goes on.
+const first_period = 1.3
+const last_period = 0.9
+
+pub type Parade {
+  pub readonly thrown: List<Necklace> = [],
+  pub readonly twirl: Twirl? = none,
+  pub readonly float_x: F64 = start,
+  speed: F64 = 0.0,
+  has_retired: Bool = false,
+  spare_seconds: F64 = 0.0,
+}
+  // A necklace always has the beads that it was strung with, in the same order.
+  claim every i in 0..@thrown.size { @thrown[i].beads == beads.strand(i) }
+  // The rider never throws, or twirls, a necklace that they haven't got.
+  claim @thrown.size <= supply and (@twirl is none or @thrown.size < supply)
+
+pub fn Parade.new() -> Parade { Parade {} }
+
+pub fn Parade.necklaces_left(self) -> Int { supply - @thrown.size }
+
+pub fn Parade.progress(self) -> F64 { (@float_x - start) / (finish - start) }
+
+pub fn Parade.shoulder(self) -> Vector { Vector { x: @float_x, y: 505.0, z: 200.0 } }
+
+pub fn Parade.can_twirl(self) -> Bool {
+  @necklaces_left() > 0 and @float_x < finish and not @has_retired
+}
+
+// The beads of the necklace that will be thrown next, if there's to be one.
+pub fn Parade.beads_in_hand(self) -> List<Bead>? {
+  if @can_twirl() or @twirl is not none { beads.strand(@thrown.size) } else { none }
+}
+
+pub fn Parade.points_in_hand(self) -> List<Vector> {
+  (@twirl else Twirl {}).shape().map(point => point + @shoulder())
+}
+
+pub fn Parade.start_twirling(edit self) {
+  if @twirl is none and @can_twirl() {
+    @twirl = Twirl { period: first_period + (last_period - first_period) * @progress() }
+  }
+}
+
+// The rider keeps the necklace.
+pub fn Parade.stop_twirling(edit self) { @twirl = none }
+
+pub fn Parade.release(edit self, aim: Vector) {
+  // Only a twirl throws a necklace, and it throws just the one that was in the hand.
+  claim @thrown.size == old @thrown.size + (if old @twirl is none { 0 } else { 1 })
+  claim if old @twirl is not none { @thrown.last()?.beads == old @beads_in_hand() }
+  claim @twirl is none
+
+  whirl = @twirl else return
+  @thrown.push(Necklace(beads.strand(@thrown.size), @points_in_hand(), whirl.opening(), aim))
+  @twirl = none
+}
+
+// The rider throws no more, and the float goes straight to the end of the street.
+pub fn Parade.retire(edit self) {
+  @twirl = none
+  @has_retired = true
+}
+
+// Time passes in ticks of one size, so that a throw lands the same way on any screen.
+pub fn Parade.advance(edit self, seconds: F64) {
+  claim @thrown.size == old @thrown.size
+
+  @roll(seconds)
+  if edit @twirl is some(whirl) { whirl.seconds += seconds }
+  @spare_seconds += seconds
+  while @spare_seconds >= tangle.tick_seconds {
+    @spare_seconds -= tangle.tick_seconds
+    tangle.tick(edit @thrown)
+  }
+}
+
+fn Parade.roll(edit self, seconds: F64) {
+  pace = if @has_nothing_to_wait_for() { hurrying_speed } else { walking_speed }
+  @speed += (pace - @speed) * min(1.0, 2.0 * seconds)
+
+  // It brakes for the end of the street.
+  @speed = min(@speed, 30.0 + 3.0 * (finish - @float_x))
+  @float_x = min(finish, @float_x + @speed * seconds)
+}
+
+fn Parade.has_nothing_to_wait_for(self) -> Bool {
+  not @can_twirl() and @twirl is none and @thrown.all(necklace => necklace.is_still())
+}
+
+pub fn Parade.is_over(self) -> Bool { @float_x >= finish and @has_nothing_to_wait_for() }
+
+pub fn Parade.catches(self) -> List<Catch?> { catches.judge(@thrown) }

@@ -1,0 +1,77 @@
+const first_post = Vector { x: 470.0, y: 368.0 }
+
+fn run(edit parade: Parade, seconds: Int, frames_a_second: Int = 60) {
+  for _ in 0..seconds * frames_a_second { parade.advance(1.0 / F64(frames_a_second)) }
+}
+
+fn throw(edit parade: Parade, aim: Vector) {
+  parade.start_twirling()
+  run(edit parade, 1)
+  parade.release(aim)
+}
+
+test "a second's twirl rings the first post, at any frame rate" {
+  rate = each(4, 30, 60, 144)
+  var parade = Parade()
+  parade.start_twirling()
+  run(edit parade, 1, frames_a_second: rate)
+  parade.release(first_post)
+  run(edit parade, 3, frames_a_second: rate)
+  expect parade.catches() == [Catch { kind: :ringer, balcony: 0 }]
+  expect parade.necklaces_left() == 35
+}
+
+test "pressing again doesn't restart a twirl, and a twirl that's stopped throws nothing" {
+  var parade = Parade()
+  parade.start_twirling()
+  run(edit parade, 1)
+  parade.start_twirling()
+  expect parade.twirl?.stage() == :open
+  parade.stop_twirling()
+  parade.release(first_post)
+  expect parade.thrown.is_empty()
+}
+
+test "the ride takes a little under a minute and a half" {
+  var parade = Parade()
+  run(edit parade, 80)
+  expect not parade.is_over()
+  run(edit parade, 5)
+  expect parade.is_over() and parade.progress() == 1.0
+  expect parade.beads_in_hand() is none
+}
+
+test "a necklace that's whirling at the end of the street can still be thrown, and lands" {
+  var parade = Parade()
+  run(edit parade, 80)
+  parade.start_twirling()
+  run(edit parade, 10)
+  expect not parade.is_over()
+  parade.release(Vector { x: finish, y: 600.0 })
+  parade.advance(0.1)
+  expect not parade.is_over()
+  run(edit parade, 5)
+  expect parade.is_over() and parade.thrown.size == 1
+}
+
+test "when the necklaces run out, the float hurries to the end" {
+  var parade = Parade()
+  for _ in 0..supply + 2 {
+    parade.start_twirling()
+    parade.release(Vector { x: 100.0, y: 600.0 })
+  }
+
+  expect parade.necklaces_left() == 0
+  run(edit parade, 12)
+  expect parade.is_over()
+}
+
+test "a rider who retires keeps what's in the air, and throws no more" {
+  var parade = Parade()
+  throw(edit parade, first_post)
+  parade.retire()
+  throw(edit parade, first_post)
+  run(edit parade, 10)
+  expect parade.is_over()
+  expect parade.catches() == [Catch { kind: :ringer, balcony: 0 }]
+}

@@ -1,0 +1,56 @@
+// Adding up the catches, for the whole street or for one balcony.
+import ./catches { Catch }
+import ./street
+
+pub data Tally { score: Int, ringers: Int, links: Int, drapes: Int, longest_chain: Int }
+
+// `judged` has one entry for each necklace.
+pub fn tally_of(judged: [Catch?]) -> Tally {
+  // Each necklace is counted once, for what its one catch is worth.
+  claim result.score == judged.sum(catches.points)
+  claim result.ringers + result.links + result.drapes == judged.count(held => held is not none)
+
+  var tally = Tally { score: 0, ringers: 0, links: 0, drapes: 0, longest_chain: 0 }
+  for i, entry in judged {
+    invariant tally.score == judged[..i].sum(catches.points)
+    invariant tally.ringers + tally.links + tally.drapes
+      == judged[..i].count(held => held is not none)
+
+    held = entry else continue
+    tally.score += held.kind.points()
+    match held.kind {
+      :ringer => tally.ringers += 1
+      :drape => tally.drapes += 1
+      :link(above) => {
+        tally.links += 1
+        tally.longest_chain = max(tally.longest_chain, above + 1)
+      }
+    }
+  }
+
+  tally
+}
+
+pub fn tally_on(balcony: Int, judged: [Catch?]) -> Tally {
+  tally_of(judged.filter(held => held?.balcony == balcony))
+}
+
+// The balconies that are holding a necklace, in their order along the street.
+pub fn decorated(judged: [Catch?]) -> List<Int> {
+  claim every balcony in 0..street.balconies.size {
+    result.has(balcony) == judged.any(held => held?.balcony == balcony)
+  }
+
+  List
+    .filled_by(street.balconies.size, balcony => Int(balcony))
+    .filter(balcony => judged.any(held => held?.balcony == balcony))
+}
+
+pub table title_for(score: Int) -> Str {
+  ..=0        => "Just Along for the Ride"
+  1..=599     => "Sidewalk Sprinkler"
+  600..=1499  => "Friend of the Krewe"
+  1500..=2499 => "Balcony Charmer"
+  2500..=3499 => "Captain of the Krewe"
+  else        => "Monarch of Carnival"
+}

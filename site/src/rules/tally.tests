@@ -1,0 +1,23 @@
+const judged: List<Catch?> = [
+  Catch { kind: :ringer, balcony: 4 },
+  none,
+  Catch { kind: :link(1), balcony: 4 },
+  Catch { kind: :drape, balcony: 1 },
+  Catch { kind: :link(2), balcony: 4 },
+  Catch { kind: :ringer, balcony: 1 },
+  Catch { kind: :link(1), balcony: 1 },
+]
+
+test "the street's tally is its balconies' put together" {
+  expect tally_of(judged) == Tally { score: 425, ringers: 2, links: 3, drapes: 1, longest_chain: 3 }
+  expect tally_on(1, judged)
+    == Tally { score: 175, ringers: 1, links: 1, drapes: 1, longest_chain: 2 }
+  expect tally_on(4, judged).score == 250
+  expect decorated(judged) == [1, 4]
+}
+
+test "misses add up to nothing" {
+  expect tally_of([none, none])
+    == Tally { score: 0, ringers: 0, links: 0, drapes: 0, longest_chain: 0 }
+  expect decorated([none, none]).is_empty()
+}
