@@ -1,0 +1,21 @@
+// The game's state, and the ways that it changes.
+import ./rules/camera { Camera, Viewport }
+import ./rules/parade { Parade }
+
+// How far across the window the rider is. Most of the view is of what's coming.
+const rider_share = 0.3
+
+pub var parade = Parade()
+pub var viewport = Viewport { width: 1280.0, height: 760.0 }
+
+// How long the page has been open, which is what the scenery moves by.
+pub var seconds = 0.0
+
+pub live camera = Camera(@viewport, @parade.float_x, rider_share)
+
+pub fn resize(viewport: Viewport) { @viewport = viewport }
+
+pub fn advance(seconds: F64) {
+  @seconds += seconds
+  @parade.advance(seconds)
+}

@@ -1,0 +1,46 @@
+// The canvas, and the loop that moves the game on and draws it.
+import browser
+import ./game
+import ./paint/scene
+import ./rules/camera { Viewport }
+
+// A hidden tab gets no frames, so a longer gap than this counts as only this long.
+const longest_frame = 0.25
+
+pub view Stage() {
+  <canvas
+    id="street"
+    role="img"
+    aria-label="A street of iron balconies"
+    on.mount={await animate(element)}
+  ></canvas>
+}
+
+fn animate(canvas: HTMLCanvasElement) {
+  pen = canvas.get_context("2d", alpha: false) else return
+  var last_frame = await Window.next_frame()
+  loop {
+    density = fit_to_window(canvas)
+    scene.look_through(pen, game.camera, density)
+    scene.draw(pen, game.camera, game.seconds)
+
+    now = await Window.next_frame()
+    game.advance(min((now - last_frame) / 1000.0, longest_frame))
+    last_frame = now
+  }
+}
+
+// Returns how many of the canvas's pixels there are to a CSS pixel.
+fn fit_to_window(canvas: HTMLCanvasElement) -> F64 {
+  (width, height) = Window.size()
+  game.resize(Viewport { width: F64(width), height: F64(height) })
+  density = min(window.device_pixel_ratio, 2.0)
+  across = (F64(width) * density).to_int_clamped(1, 16_384)
+  down = (F64(height) * density).to_int_clamped(1, 16_384)
+  if canvas.width != across or canvas.height != down {
+    canvas.width = across
+    canvas.height = down
+  }
+
+  density
+}
