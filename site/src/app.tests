@@ -13,3 +13,13 @@ test "the street is drawn, and fills the window" {
   wall = tab.color_at(css("canvas"), 480.0, 340.0)
   expect wall.r > 150 and wall.g < 100 and wall.b < 100
 }
+
+test "a post's gilt tip is drawn where the rules have it" {
+  tab = open_tab("/")
+  tab.resize(1000, 760)
+  wait(100ms)
+
+  // The first post is 470 along the street and 346 down, and the window begins at -100.
+  tip = tab.color_at(css("canvas"), 570.0, 349.0)
+  expect (tip.r, tip.g, tip.b) == (255, 201, 51)
+}

@@ -1,6 +1,9 @@
 // The whole picture, drawn from the back to the front.
 import browser
 import ../rules/camera { Camera }
+import ../rules/street
+import ./balconies
+import ./people
 import ./houses
 import ./pen { Pen }
 import ./roadside
@@ -21,4 +24,13 @@ pub fn draw(pen: Pen, camera: Camera, seconds: F64) {
   roadside.draw_road(pen, camera)
   houses.draw(pen, camera)
   roadside.draw_lamps(pen, camera)
+  for balcony in street.balconies {
+    railing = balcony.railing
+    if not camera.sees(railing.left - 20.0, railing.right + 20.0) { continue }
+    balconies.draw_floor(pen, railing)
+    people.draw_neighbors(pen, railing, 0.0, seconds)
+    balconies.draw_ironwork(pen, railing)
+  }
+
+  people.draw_crowd(pen, camera, seconds)
 }
