@@ -23,3 +23,13 @@ test "a post's gilt tip is drawn where the rules have it" {
   tip = tab.color_at(css("canvas"), 570.0, 349.0)
   expect (tip.r, tip.g, tip.b) == (255, 201, 51)
 }
+
+test "the first necklace hangs from the rider's hand, with its medallion at the bottom" {
+  tab = open_tab("/")
+  tab.resize(1000, 760)
+  wait(100ms)
+
+  // The hand is at (342, 573), and the loop hangs 92 below it.
+  medallion = tab.color_at(css("canvas"), 344.0, 666.0)
+  expect (medallion.r, medallion.g, medallion.b) == (179, 102, 255)
+}

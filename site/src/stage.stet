@@ -22,7 +22,7 @@ fn animate(canvas: HTMLCanvasElement) {
   loop {
     density = fit_to_window(canvas)
     scene.look_through(pen, game.camera, density)
-    scene.draw(pen, game.camera, game.seconds)
+    scene.draw(pen, game.camera, game.parade, game.seconds)
 
     now = await Window.next_frame()
     game.advance(min((now - last_frame) / 1000.0, longest_frame))

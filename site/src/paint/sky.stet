@@ -22,7 +22,7 @@ pub fn draw(pen: Pen, camera: Camera, seconds: F64) {
   pen.translate(camera.left * 0.75, 0)
   left = camera.left * 0.25
   for x in multiples(64.0, left - 64.0, left + camera.width) { draw_far_house(pen, x) }
-  for x in multiples(1150.0, left - 400.0, left + camera.width) { draw_cathedral(pen, x + 130.0) }
+  draw_cathedral(pen, 130.0)
   pen.restore()
 }
 
