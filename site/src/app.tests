@@ -17,6 +17,7 @@ test "the street is drawn, and fills the window" {
 test "a post's gilt tip is drawn where the rules have it" {
   tab = open_tab("/")
   tab.resize(1000, 760)
+  tab.point_at(css("canvas"), 100.0, 100.0)  // This moves the sight off the post.
   wait(100ms)
 
   // The first post is 470 along the street and 346 down, and the window begins at -100.

@@ -1,6 +1,8 @@
 // The canvas, and the loop that moves the game on and draws it.
 import browser
+import ./controls
 import ./game
+import ./paint/sight
 import ./paint/scene
 import ./rules/camera { Viewport }
 
@@ -12,6 +14,11 @@ pub view Stage() {
     id="street"
     role="img"
     aria-label="A street of iron balconies"
+    on.pointerdown={controls.press(event)}
+    on.pointermove={controls.move(event)}
+    on.pointerup={controls.lift(event)}
+    on.pointercancel={controls.cancel(event)}
+    on.contextmenu.prevent={}
     on.mount={await animate(element)}
   ></canvas>
 }
@@ -23,9 +30,12 @@ fn animate(canvas: HTMLCanvasElement) {
     density = fit_to_window(canvas)
     scene.look_through(pen, game.camera, density)
     scene.draw(pen, game.camera, game.parade, game.seconds)
+    sight.draw(pen, controls.aim, game.parade.twirl)
 
     now = await Window.next_frame()
-    game.advance(min((now - last_frame) / 1000.0, longest_frame))
+    seconds = min((now - last_frame) / 1000.0, longest_frame)
+    controls.steer(seconds)
+    game.advance(seconds)
     last_frame = now
   }
 }

@@ -12,6 +12,9 @@ pub const supply = 36
 pub const start = 200.0
 pub const finish = street.end - 260.0
 
+// A tall window shows more sky than the rider can reach, and more road than there's any use in.
+const highest_throw = 0.0
+
 const walking_speed = 58.0
 const hurrying_speed = 1100.0
 
@@ -69,7 +72,8 @@ pub fn Parade.release(edit self, aim: Vector) {
   claim @twirl is none
 
   whirl = @twirl else return
-  @thrown.push(Necklace(beads.strand(@thrown.size), @points_in_hand(), whirl.opening(), aim))
+  target = Vector { x: aim.x, y: aim.y.clamp(highest_throw, street.ground) }
+  @thrown.push(Necklace(beads.strand(@thrown.size), @points_in_hand(), whirl.opening(), target))
   @twirl = none
 }
 

@@ -75,3 +75,11 @@ test "a rider who retires keeps what's in the air, and throws no more" {
   expect parade.is_over()
   expect parade.catches() == [Catch { kind: :ringer, balcony: 0 }]
 }
+
+test "a throw at the sky or at the crowd ends on the pavement" {
+  var parade = Parade()
+  throw(edit parade, Vector { x: 100.0, y: each(-5000.0, 5000.0) })
+  run(edit parade, 4)
+  expect parade.thrown[0].is_still()
+  expect parade.thrown[0].cord.points.all(point => 610.0 < point.y < 640.0)
+}

@@ -1,0 +1,45 @@
+.hud {
+  position: absolute;
+  inset: 0.75rem 0.75rem auto;
+  display: flex;
+  align-items: start;
+  gap: 0.75rem;
+  pointer-events: none;
+}
+
+dl {
+  display: flex;
+  gap: 1.4rem;
+  margin: 0;
+  padding: 0.4rem 1rem 0.35rem;
+  border: 1px solid var(--edge);
+  border-radius: 0.9rem;
+  background: var(--glass);
+}
+
+dt {
+  color: var(--faint);
+  font-size: 0.68rem;
+  font-weight: 600;
+  letter-spacing: 0.1em;
+  text-transform: uppercase;
+}
+
+dd {
+  margin: 0;
+  font: 700 1.6rem/1.1 var(--font-heading);
+  font-variant-numeric: lining-nums tabular-nums;
+}
+
+.score dd {
+  min-width: 4.4ch;
+  color: var(--gold);
+}
+
+progress {
+  position: fixed;
+  inset: 0 0 auto;
+  width: 100%;
+  height: 4px;
+  border-radius: 0;
+}

@@ -1,0 +1,37 @@
+// What the page tests share. They use a window in which a pixel is one of the street's units.
+import test_tabs { BrowserTab, css, open_blank_tab, wait }
+
+// `seconds` is how long the float has been rolling.
+pub data Ride { tab: BrowserTab, seconds: F64 = 0.0 }
+
+pub fn start_ride(is_touch: Bool = false) -> Ride {
+  tab = open_blank_tab()
+  if is_touch { tab.add_touch_screen() }
+  tab.resize(1000, 760)
+  tab.set_frame_rate(10)
+  tab.visit("/")
+  Ride { tab }
+}
+
+pub fn Ride.pass(edit self, seconds: F64) {
+  wait(Duration.from_ms((seconds * 1000.0).to_int_clamped()))
+  @seconds += seconds
+}
+
+// Where a place along the street is in the window. The float starts at 200, takes a moment to reach
+// 58 units a second, and stays 300 from the window's left edge.
+pub fn Ride.across(self, x: F64) -> F64 { x - (200.0 + 58.0 * (@seconds - 0.4)) + 300.0 }
+
+pub fn Ride.point_at(self, x: F64, y: F64) { @tab.point_at(css("canvas"), @across(x), y) }
+
+// Twirls until the loop first opens, and lets go. It doesn't wait for the necklace to land.
+pub fn Ride.throw_at(edit self, x: F64, y: F64) {
+  @point_at(x, y)
+  @tab.pointer_down()
+  @pass(1.0)
+  @point_at(x, y)
+  @tab.pointer_up()
+}
+
+// The score, and the necklaces that are left.
+pub fn Ride.figures(self) -> List<Text> { @tab.texts(css(".hud dd")) }
