@@ -16,6 +16,8 @@ const gravity = 1100.0
 // between a bead and the next but one.
 const tightest_bend = 1.86 * spacing
 
+const dangling_width = 34.0
+
 // `is_touching` says whether a bead met a solid in the last step.
 pub type Cord {
   pub readonly points: List<Vector>,
@@ -72,6 +74,16 @@ pub fn Cord.nudge(edit self, bead: Int, by: Vector) {
 pub fn Cord.flatten(edit self, depth: F64) {
   for edit point in @points {
     point.z += (depth - point.z) * 60.0 * step_seconds * step_seconds
+  }
+}
+
+// Spreads the two sides of a loop that hangs from bead `top`, as the stiffness of a real string does.
+pub fn Cord.spread_below(edit self, top: Int) {
+  for down in 7..=9 {
+    (left, right) = ((top + down) % bead_count, (top + bead_count - down) % bead_count)
+    if @points[left].distance_to(@points[right]) < dangling_width {
+      @hold_apart(left, right, dangling_width, 0.004)
+    }
   }
 }
 

@@ -64,6 +64,7 @@ fn Necklace.fall(edit self, surroundings: [Solid]) {
   if edit @hook is some(hook) {
     hook.slack = max(0.0, hook.slack - reel_speed * cord.step_seconds)
     @cord.flatten(dangling_depth)
+    @cord.spread_below(hook.own_bead)
   }
 
   is_held = @cord.is_touching or @hook is not none

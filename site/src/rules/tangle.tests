@@ -154,3 +154,10 @@ test "a chain can be made from far down the street, past a lower balcony" {
   for _ in 0..3 { throw(edit necklaces, open, last_tail(necklaces)) }
   expect kinds(necklaces) == [:ringer, :link(1), :link(2), :link(3)]
 }
+
+test "every link of a chain hangs open, facing the street" {
+  for link in ringer_with_links(4)[1..] {
+    across = link.cord.points.map(point => point.x)
+    expect (across.max() else 0.0) - (across.min() else 0.0) > 22.0
+  }
+}
