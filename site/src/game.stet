@@ -1,4 +1,6 @@
 // The game's state, and the ways that it changes.
+import ./announcer
+import ./rules/news
 import ./rules/camera { Camera, Viewport }
 import ./rules/parade { Parade }
 import ./rules/tally { tally_of }
@@ -22,8 +24,13 @@ pub fn resize(viewport: Viewport) { @viewport = viewport }
 pub fn advance(seconds: F64) {
   @seconds += seconds
   @parade.advance(seconds)
+  announcer.keep_up(@parade.thrown, @catches, seconds)
 }
 
 pub fn start_twirling() { @parade.start_twirling() }
 pub fn stop_twirling() { @parade.stop_twirling() }
-pub fn release(aim: Vector) { @parade.release(aim) }
+
+pub fn release(aim: Vector) {
+  if @parade.twirl is some(whirl) { announcer.say(news.advice_after(whirl.stage())) }
+  @parade.release(aim)
+}

@@ -43,3 +43,16 @@ progress {
   height: 4px;
   border-radius: 0;
 }
+
+.advice {
+  position: absolute;
+  inset: auto 0.75rem 0.6rem;
+  width: fit-content;
+  margin: 0 auto;
+  padding: 0.3rem 1rem;
+  border-radius: 1rem;
+  background: var(--glass);
+  font-size: 1rem;
+  text-align: center;
+  pointer-events: none;
+}

@@ -1,4 +1,5 @@
-// The figures along the top of the window.
+// The figures along the top of the window, and the advice along the bottom.
+import ./announcer
 import ./game
 
 pub view Hud() {
@@ -13,4 +14,5 @@ pub view Hud() {
       value={(game.parade.progress() * 100.0).round()}
     ></progress>
   </header>
+  <p class="advice" role="status">{announcer.message}</p>
 }

@@ -35,3 +35,5 @@ pub fn Ride.throw_at(edit self, x: F64, y: F64) {
 
 // The score, and the necklaces that are left.
 pub fn Ride.figures(self) -> List<Text> { @tab.texts(css(".hud dd")) }
+
+pub fn Ride.advice(self) -> Text { @tab.texts(css(".advice")).join("") }

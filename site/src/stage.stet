@@ -3,7 +3,9 @@ import browser
 import ./controls
 import ./game
 import ./paint/sight
-import ./paint/scene
+import ./announcer
+import ./paint/pen { Pen }
+import ./paint/scene { Scene }
 import ./rules/camera { Viewport }
 
 // A hidden tab gets no frames, so a longer gap than this counts as only this long.
@@ -27,17 +29,30 @@ fn animate(canvas: HTMLCanvasElement) {
   pen = canvas.get_context("2d", alpha: false) else return
   var last_frame = await Window.next_frame()
   loop {
-    density = fit_to_window(canvas)
-    scene.look_through(pen, game.camera, density)
-    scene.draw(pen, game.camera, game.parade, game.seconds)
-    sight.draw(pen, controls.aim, game.parade.twirl)
-
+    draw(pen, fit_to_window(canvas))
     now = await Window.next_frame()
     seconds = min((now - last_frame) / 1000.0, longest_frame)
     controls.steer(seconds)
     game.advance(seconds)
     last_frame = now
   }
+}
+
+fn draw(pen: Pen, density: F64) {
+  is_calm = Window.matches_media("(prefers-reduced-motion: reduce)")
+  picture = Scene {
+    camera: game.camera,
+    parade: game.parade,
+    catches: game.catches,
+    callouts: announcer.callouts,
+    seconds: if is_calm { 0.0 } else { game.seconds },
+    is_calm,
+  }
+
+  scene.look_through(pen, game.camera, density)
+  picture.draw(pen)
+  picture.draw_chances(pen)
+  sight.draw(pen, controls.aim, game.parade.twirl)
 }
 
 // Returns how many of the canvas's pixels there are to a CSS pixel.

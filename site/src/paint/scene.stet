@@ -1,16 +1,29 @@
 // The whole picture, drawn from the back to the front.
 import browser
 import ../rules/camera { Camera, spot_of }
+import ../rules/catches { Catch }
 import ../rules/parade { Parade }
-import ./float
-import ./necklaces
 import ../rules/street
+import ../rules/tangle
 import ./balconies
-import ./people
+import ./float
+import ./flourishes { Callout }
 import ./houses
+import ./necklaces
 import ./pen { Pen }
+import ./people
 import ./roadside
 import ./sky
+
+// `seconds` is what the scenery moves by. A scene that `is_calm` has no jumping and no confetti.
+pub data Scene {
+  camera: Camera,
+  parade: read Parade,
+  catches: [Catch?],
+  callouts: [Callout],
+  seconds: F64,
+  is_calm: Bool,
+}
 
 // Makes the pen draw in the street's units. `density` is the canvas's pixels to a CSS pixel.
 pub fn look_through(pen: Pen, camera: Camera, density: F64) {
@@ -21,48 +34,68 @@ pub fn look_through(pen: Pen, camera: Camera, density: F64) {
   pen.text_align = :center
 }
 
-pub fn draw(pen: Pen, camera: Camera, parade: Parade, seconds: F64) {
-  sky.draw(pen, camera, seconds)
-  roadside.draw_gardens(pen, camera)
-  roadside.draw_road(pen, camera)
-  houses.draw(pen, camera)
-  roadside.draw_lamps(pen, camera)
-  draw_balconies(pen, camera, parade, seconds)
-  draw_float(pen, parade, seconds)
-  people.draw_crowd(pen, camera, seconds)
+pub fn Scene.draw(self, pen: Pen) {
+  sky.draw(pen, @camera, @seconds)
+  roadside.draw_gardens(pen, @camera)
+  roadside.draw_road(pen, @camera)
+  houses.draw(pen, @camera)
+  roadside.draw_lamps(pen, @camera)
+  @draw_balconies(pen)
+  @draw_float(pen)
+  people.draw_crowd(pen, @camera, @seconds)
+  for callout in @callouts {
+    if not @is_calm { flourishes.draw_confetti(pen, callout) }
+    flourishes.draw_callout(pen, callout)
+  }
 }
 
-fn draw_balconies(pen: Pen, camera: Camera, parade: Parade, seconds: F64) {
-  in_view = street.balconies.filter(balcony => {
-    camera.sees(balcony.railing.left - 20.0, balcony.railing.right + 20.0)
+fn Scene.draw_balconies(self, pen: Pen) {
+  in_view = List.filled_by(street.balconies.size, i => Int(i)).filter(i => {
+    @camera.sees(street.balconies[i].railing.left - 20.0, street.balconies[i].railing.right + 20.0)
   })
 
-  for balcony in in_view {
-    balconies.draw_floor(pen, balcony.railing)
-    people.draw_neighbors(pen, balcony.railing, 0.0, seconds)
+  for i in in_view {
+    railing = street.balconies[i].railing
+    cheer = if @is_calm { 0.0 } else { flourishes.cheer_on(i, @callouts) }
+    balconies.draw_floor(pen, railing)
+    people.draw_neighbors(pen, railing, cheer, @seconds)
   }
 
-  draw_thrown(pen, camera, parade, :behind)
-  for balcony in in_view { balconies.draw_ironwork(pen, balcony.railing) }
-  draw_thrown(pen, camera, parade, :in_front)
+  @draw_thrown(pen, :behind)
+  for i in in_view {
+    railing = street.balconies[i].railing
+    balconies.draw_ironwork(pen, railing)
+    flourishes.draw_bulbs(pen, railing, @catches.any(held => held?.balcony == i), @seconds)
+  }
+
+  @draw_thrown(pen, :in_front)
 }
 
-fn draw_thrown(pen: Pen, camera: Camera, parade: Parade, side: necklaces.Side) {
-  for necklace in parade.thrown {
+fn Scene.draw_thrown(self, pen: Pen, side: necklaces.Side) {
+  for necklace in @parade.thrown {
     points = necklace.cord.points
-    if camera.sees(points[0].x - 110.0, points[0].x + 110.0) {
+    if @camera.sees(points[0].x - 110.0, points[0].x + 110.0) {
       necklaces.draw(pen, necklace.beads, points, side)
     }
   }
 }
 
-fn draw_float(pen: Pen, parade: Parade, seconds: F64) {
-  shoulder = spot_of(parade.shoulder())
-  if parade.beads_in_hand() is some(beads) {
-    points = parade.points_in_hand()
-    float.draw(pen, shoulder, spot_of(points[0]), seconds)
+fn Scene.draw_float(self, pen: Pen) {
+  shoulder = spot_of(@parade.shoulder())
+  if @parade.beads_in_hand() is some(beads) {
+    points = @parade.points_in_hand()
+    float.draw(pen, shoulder, spot_of(points[0]), @seconds)
     necklaces.draw(pen, beads, points, :in_front)
   } else {
-    float.draw(pen, shoulder, none, seconds)
+    float.draw(pen, shoulder, none, @seconds)
+  }
+}
+
+// Marks the tails that are safe to throw at. A drape's isn't, since it can't bear the weight.
+pub fn Scene.draw_chances(self, pen: Pen) {
+  for tail in tangle.tails(@parade.thrown) {
+    if @catches[tail.necklace]?.kind is some(:ringer | :link(_)) {
+      flourishes.draw_sparkle(pen, spot_of(tail.at), @seconds)
+    }
   }
 }

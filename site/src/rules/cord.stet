@@ -77,7 +77,8 @@ pub fn Cord.flatten(edit self, depth: F64) {
   }
 }
 
-// Spreads the two sides of a loop that hangs from bead `top`, as the stiffness of a real string does.
+// Spreads the two sides of a loop that hangs from bead `top`, as the stiffness of a real string
+// does.
 pub fn Cord.spread_below(edit self, top: Int) {
   for down in 7..=9 {
     (left, right) = ((top + down) % bead_count, (top + bead_count - down) % bead_count)

@@ -1,0 +1,26 @@
+// Tells the player what has just happened, beside the necklace and in a line of text.
+import ./paint/flourishes { Callout, callout_seconds }
+import ./rules/camera { spot_of }
+import ./rules/catches { Catch }
+import ./rules/necklace { Necklace }
+import ./rules/news { Outcome }
+
+pub var message: Text = news.first_advice
+pub var callouts: List<Callout> = []
+
+var announced: List<Outcome> = []
+
+pub fn say(message: Str) { @message = message }
+
+// Call this each frame, `seconds` after the last.
+pub fn keep_up(necklaces: [Necklace], judged: [Catch?], seconds: F64) {
+  for edit callout in @callouts { callout.age += seconds }
+  @callouts.retain(callout => callout.age < callout_seconds)
+  outcomes = news.outcomes(necklaces, judged)
+  for item in news.news_between(@announced, outcomes) {
+    @callouts.push(Callout { news: item, at: spot_of(necklaces[item.necklace].cord.middle()) })
+    if item.sentence() is some(sentence) { @message = sentence }
+  }
+
+  @announced = outcomes
+}

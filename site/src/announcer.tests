@@ -1,0 +1,57 @@
+import test_tabs { css }
+import ./rides { Ride, start_ride }
+
+with test_tabs
+
+test "a throw at the wrong moment gets advice that fits it" {
+  var ride = start_ride()
+  expect ride.advice() == "Point at a gold-tipped post, and hold the button down to twirl."
+  for (seconds, advice) in [
+    (0.1, "Keep holding. The loop needs a moment to open."),
+    (0.7, "A little early. Let go while the ring is gold."),
+    (1.0, "Wide open!"),
+    (1.3, "A little late. Let go while the ring is gold."),
+    (1.6, "That loop was twisted shut. Let go while the ring is gold."),
+  ] {
+    ride.point_at(300.0, 100.0)
+    ride.tab.pointer_down()
+    ride.pass(seconds)
+    ride.tab.pointer_up()
+    expect ride.advice() == advice
+  }
+}
+
+test "a ringer and its links are each announced and scored" {
+  var ride = start_ride()
+  ride.throw_at(670.0, 365.0)
+  ride.pass(2.2)
+  expect ride.advice()
+    == "A ringer at Café Lagniappe! Throw at its sparkling tail to start a chain."
+  ride.throw_at(670.0, 445.0)
+  ride.pass(3.0)
+  expect (ride.advice(), ride.figures()[0]) == ("A chain of 2 at Café Lagniappe!", "150")
+  ride.throw_at(670.0, 555.0)
+  ride.pass(3.0)
+  expect (ride.advice(), ride.figures()[0]) == ("A chain of 3 at Café Lagniappe!", "250")
+}
+
+// Whether the last bulb on the first balcony is lit.
+fn is_lit(ride: Ride) -> Bool {
+  [-4.0, 0.0, 4.0].any(
+    off => ride.tab.color_at(css("canvas"), ride.across(750.0) + off, 450.0).g > 230
+  )
+}
+
+test "a drape lights its balcony, until a link drags it off and takes its points" {
+  var ride = start_ride()
+  expect not is_lit(ride)
+  ride.throw_at(620.0, 365.0)
+  ride.pass(2.5)
+  expect (ride.advice(), ride.figures()[0]) == ("Draped over the rail at Café Lagniappe.", "25")
+  expect is_lit(ride)
+  ride.throw_at(620.0, 445.0)
+  ride.pass(4.0)
+  expect ride.advice() == "A necklace slipped off at Café Lagniappe. Hang your chains from ringers."
+  expect ride.figures() == ["0", "34"]
+  expect not is_lit(ride)
+}

@@ -1,0 +1,83 @@
+// What has just happened to the necklaces, and what to tell the player about it.
+import ./catches { Catch }
+import ./necklace { Necklace }
+import ./street
+import ./twirl { Stage }
+
+// A necklace is `unsettled` until it comes to rest, and while it hangs from one that hasn't.
+pub type Outcome = unsettled | missed | holding(Catch)
+
+pub fn outcomes(necklaces: [Necklace], judged: [Catch?]) -> List<Outcome> {
+  List.filled_by(necklaces.size, i => {
+    if judged[i] is some(held) { return :holding(held) }
+    if necklaces[i].settled is none or necklaces[i].hook is not none { :unsettled } else { :missed }
+  })
+}
+
+pub type Event = caught(Catch) | slipped(Catch) | missed
+
+// `necklace` is its position among those thrown, and `points` is the change in the score.
+pub data News { necklace: Size, event: Event, points: Int }
+
+// `after` may have more necklaces than `before`.
+pub fn news_between(before: [Outcome], after: [Outcome]) -> List<News> {
+  var found = List<News>()
+  for necklace, now in after {
+    was = before.get(necklace) else :unsettled
+    if now == was { continue }
+    points = worth(now) - worth(was)
+    match (was, now) {
+      (:holding(lost), _) if points < 0 =>
+        found.push(News { necklace, event: :slipped(lost), points })
+      (_, :holding(held)) => found.push(News { necklace, event: :caught(held), points })
+      (_, :missed) => found.push(News { necklace, event: :missed, points })
+      else => continue
+    }
+  }
+
+  found
+}
+
+fn worth(outcome: Outcome) -> Int {
+  if outcome is :holding(held) { held.kind.points() } else { 0 }
+}
+
+// The few words that pop up beside the necklace.
+pub fn News.headline(self) -> Text {
+  match @event {
+    :caught(held) => match held.kind {
+      :ringer => "Ringer! +{@points}"
+      :drape => "Drape +{@points}"
+      :link(above) => "Chain of {above + 1}! +{@points}"
+    }
+    :slipped(_) => "Slipped −{-@points}"
+    :missed => "Miss"
+  }
+}
+
+// A miss has none, so that the advice on the throw that missed stays up.
+pub fn News.sentence(self) -> Text? {
+  match @event {
+    :caught(held) => {
+      place = street.balconies[held.balcony].name
+      match held.kind {
+        :ringer => "A ringer at {place}! Throw at its sparkling tail to start a chain."
+        :drape => "Draped over the rail at {place}."
+        :link(above) => "A chain of {above + 1} at {place}!"
+      }
+    }
+    :slipped(lost) => "A necklace slipped off at {street.balconies[lost.balcony].name}. Hang your chains from ringers."
+    :missed => none
+  }
+}
+
+pub const first_advice = "Point at a gold-tipped post, and hold the button down to twirl."
+
+// What to say about a necklace that was let go at this stage of its twirl.
+pub table advice_after(stage: Stage) -> Str {
+  :stretching => "Keep holding. The loop needs a moment to open."
+  :twisted    => "That loop was twisted shut. Let go while the ring is gold."
+  :opening    => "A little early. Let go while the ring is gold."
+  :open       => "Wide open!"
+  :closing    => "A little late. Let go while the ring is gold."
+}

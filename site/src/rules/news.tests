@@ -1,0 +1,35 @@
+const ringer = Outcome.holding(Catch { kind: :ringer, balcony: 0 })
+const drape = Outcome.holding(Catch { kind: :drape, balcony: 1 })
+const link = Outcome.holding(Catch { kind: :link(3), balcony: 1 })
+
+fn headlines(before: [Outcome], after: [Outcome]) -> List<Text> {
+  news_between(before, after).map(news => news.headline())
+}
+
+test "a catch is news once" {
+  expect headlines([:unsettled], [ringer, :unsettled]) == ["Ringer! +100"]
+  expect headlines([ringer, :unsettled], [ringer, link]) == ["Chain of 4! +150"]
+  expect headlines([ringer, link], [ringer, link]).is_empty()
+}
+
+test "a necklace that slips loses its points, and one that never caught is a miss" {
+  expect headlines([drape, :unsettled], [:missed, :missed]) == ["Slipped −25", "Miss"]
+  expect headlines([link], [drape]) == ["Slipped −125"]
+}
+
+type Fate = unsettled | missed | ringer | drape | link
+
+table outcome_of(fate: Fate) -> Outcome {
+  :unsettled => :unsettled
+  :missed    => :missed
+  :ringer    => ringer
+  :drape     => drape
+  :link      => link
+}
+
+test "the points in the news add up to the change in the score" (fates: List<(Fate, Fate)>) {
+  before = fates.map(fate => outcome_of(fate.0))
+  after = fates.map(fate => outcome_of(fate.1))
+  expect news_between(before, after).sum(news => news.points)
+    == after.sum(worth) - before.sum(worth)
+}
