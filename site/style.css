@@ -31,3 +31,40 @@ canvas {
   height: 100%;
   touch-action: none;
 }
+
+canvas.riding { cursor: crosshair; }
+
+.panel {
+  border: 1px solid var(--edge);
+  border-radius: 1.1rem;
+  background: rgb(21 10 43 / 0.95);
+  box-shadow: 0 1rem 3rem rgb(5 0 20 / 0.5);
+  color: var(--cream);
+}
+
+button {
+  min-height: 2.75rem;
+  border: 1px solid var(--edge);
+  border-radius: 1.4rem;
+  background: #2b1752;
+  color: var(--cream);
+  font-size: 0.95rem;
+}
+
+button:hover:enabled { background: #41237a; }
+button:focus-visible { outline: 2px solid var(--cream); outline-offset: 2px; }
+
+button.gilt {
+  background: linear-gradient(#ffdb63, #f5ae1b);
+  color: #2a1247;
+  font-size: 1.05rem;
+  font-weight: 700;
+}
+
+button.gilt:hover:enabled { background: #ffe07a; }
+
+button.round {
+  flex: none;
+  width: 2.75rem;
+  padding: 0;
+}

@@ -8,7 +8,14 @@ import ./rules/news { Outcome }
 pub var message: Text = news.first_advice
 pub var callouts: List<Callout> = []
 
-var announced: List<Outcome> = []
+// This is none at first, since what was hanging before the page opened isn't news.
+var announced: List<Outcome>? = none
+
+pub fn start_over() {
+  @message = news.first_advice
+  @callouts = []
+  @announced = none
+}
 
 pub fn say(message: Str) { @message = message }
 
@@ -17,7 +24,7 @@ pub fn keep_up(necklaces: [Necklace], judged: [Catch?], seconds: F64) {
   for edit callout in @callouts { callout.age += seconds }
   @callouts.retain(callout => callout.age < callout_seconds)
   outcomes = news.outcomes(necklaces, judged)
-  for item in news.news_between(@announced, outcomes) {
+  for item in news.news_between(@announced else outcomes, outcomes) {
     @callouts.push(Callout { news: item, at: spot_of(necklaces[item.necklace].cord.middle()) })
     if item.sentence() is some(sentence) { @message = sentence }
   }

@@ -1,36 +1,64 @@
-import test_tabs { css, open_tab, wait }
+import test_tabs { css, open_tab, role, wait }
+import ./rides { start_ride }
 
 with test_tabs
 
-test "the street is drawn, and fills the window" {
+test "the title says what each catch is worth, and the rehearsal's throws aren't the player's" {
   tab = open_tab("/")
-  tab.resize(1000, 760)
-  wait(100ms)
-  canvas = tab.bounding_box(css("canvas"))
-  expect (canvas.width, canvas.height) == (1000.0, 760.0)
-
-  // The first house is coral, and its wall is bare here.
-  wall = tab.color_at(css("canvas"), 480.0, 340.0)
-  expect wall.r > 150 and wall.g < 100 and wall.b < 100
+  tab.set_frame_rate(10)
+  expect tab.texts(css(".title dd")) == ["25", "100", "50, 100, 150…"]
+  wait(2s)
+  tab.press("space")
+  expect tab.texts(css(".hud dd")) == ["0", "36"]
+  wait(3s)
+  expect tab.texts(css(".hud dd")) == ["0", "36"]
 }
 
-test "a post's gilt tip is drawn where the rules have it" {
-  tab = open_tab("/")
-  tab.resize(1000, 760)
-  tab.point_at(css("canvas"), 100.0, 100.0)  // This moves the sight off the post.
-  wait(100ms)
-
-  // The first post is 470 along the street and 346 down, and the window begins at -100.
-  tip = tab.color_at(css("canvas"), 570.0, 349.0)
-  expect (tip.r, tip.g, tip.b) == (255, 201, 51)
+test "nothing moves or lands while the game is paused" {
+  var ride = start_ride()
+  ride.throw_at(570.0, 365.0)
+  ride.tab.press(each("p", "escape"))
+  expect ride.tab.is_visible(role(:dialog, "Paused"))
+  progress = ride.tab.attribute(css("progress"), "value")
+  wait(4s)
+  expect ride.figures() == ["0", "35"]
+  expect ride.tab.attribute(css("progress"), "value") == progress
+  ride.tab.click("Roll on")
+  ride.pass(3.0)
+  expect ride.figures() == ["100", "35"]
 }
 
-test "the first necklace hangs from the rider's hand, with its medallion at the bottom" {
-  tab = open_tab("/")
-  tab.resize(1000, 760)
-  wait(100ms)
+test "leaving in the middle of a twirl pauses the game, and keeps the necklace" {
+  var ride = start_ride()
+  ride.tab.key_down("space")
+  ride.pass(0.5)
+  ride.tab.hide()
+  ride.tab.show()
+  ride.tab.key_up("space")
+  ride.tab.click("Roll on")
+  expect ride.figures() == ["0", "36"]
+  ride.throw_at(570.0, 365.0)
+  ride.pass(3.0)
+  expect ride.figures() == ["100", "35"]
+}
 
-  // The hand is at (342, 573), and the loop hangs 92 below it.
-  medallion = tab.color_at(css("canvas"), 344.0, 666.0)
-  expect (medallion.r, medallion.g, medallion.b) == (179, 102, 255)
+test "Space throws even when the pause button has the focus" {
+  ride = start_ride()
+  ride.tab.click("Pause")
+  ride.tab.press("escape")
+  expect ride.tab.is_focused("Pause")
+  ride.tab.press("space")
+  expect ride.figures() == ["0", "35"]
+  expect not ride.tab.is_visible(role(:dialog, "Paused"))
+}
+
+test "starting over clears the street, the score and the advice" {
+  var ride = start_ride()
+  ride.throw_at(570.0, 365.0)
+  ride.pass(3.0)
+  ride.tab.click("Pause")
+  ride.tab.click("Start over")
+  ride.pass(0.5)
+  expect ride.figures() == ["0", "36"]
+  expect ride.advice() == "Point at a gold-tipped post, and hold the button down to twirl."
 }

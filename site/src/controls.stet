@@ -51,11 +51,11 @@ pub fn key_down(event: KeyEvent) {
 
 pub fn key_up(event: KeyEvent) {
   @arrows.swap_remove(event.key)
-  if event.key == " " and @grip == :space_bar {
-    // Otherwise this would also click a button that has the focus.
-    event.prevent_default()
-    let_go()
-  }
+  if event.key != " " { return }
+
+  // Otherwise this would also click a button that has the focus.
+  event.prevent_default()
+  if @grip == :space_bar { let_go() }
 }
 
 // Forgets all that's held down, without throwing.

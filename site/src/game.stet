@@ -1,36 +1,85 @@
 // The game's state, and the ways that it changes.
 import ./announcer
-import ./rules/news
 import ./rules/camera { Camera, Viewport }
+import ./rules/news
 import ./rules/parade { Parade }
+import ./rules/rehearsal
 import ./rules/tally { tally_of }
 import ./rules/vector { Vector }
 
 // How far across the window the rider is. Most of the view is of what's coming.
 const rider_share = 0.3
 
-pub var parade = Parade()
+// In a wide window, the title takes up the left.
+const rehearsal_share = 0.48
+
+pub type Screen = title | riding | paused
+
+pub var screen = Screen.title
+pub var parade = rehearsal.warmed_up()
 pub var viewport = Viewport { width: 1280.0, height: 760.0 }
 
-// How long the page has been open, which is what the scenery moves by.
+// Whether the player has asked their device for less motion.
+pub var is_calm = false
+
+// The time that the scenery moves by.
 pub var seconds = 0.0
 
-pub live camera = Camera(@viewport, @parade.float_x, rider_share)
+pub live camera = Camera(
+  @viewport,
+  @parade.float_x,
+  if @screen == :title and @viewport.width > 700.0 { rehearsal_share } else { rider_share },
+)
+
 pub live catches = @parade.catches()
 pub live tally = tally_of(@catches)
 
-pub fn resize(viewport: Viewport) { @viewport = viewport }
+pub fn fit_device(viewport: Viewport, is_calm: Bool) {
+  @viewport = viewport
+  @is_calm = is_calm
+}
 
 pub fn advance(seconds: F64) {
-  @seconds += seconds
-  @parade.advance(seconds)
+  match @screen {
+    :paused => return
+    :title if @is_calm => return
+    :title => rehearse(seconds)
+    :riding => @parade.advance(seconds)
+  }
+
+  if not @is_calm { @seconds += seconds }
   announcer.keep_up(@parade.thrown, @catches, seconds)
 }
 
-pub fn start_twirling() { @parade.start_twirling() }
-pub fn stop_twirling() { @parade.stop_twirling() }
+fn rehearse(seconds: F64) {
+  if @parade.is_over() { @parade = Parade() }
+  rehearsal.advance(edit @parade, seconds)
+}
+
+pub fn start() {
+  @parade = Parade()
+  @screen = :riding
+  announcer.start_over()
+}
+
+pub fn pause() {
+  if @screen == :riding { @screen = :paused }
+}
+
+pub fn resume() {
+  if @screen == :paused { @screen = :riding }
+}
+
+pub fn start_twirling() {
+  if @screen == :riding { @parade.start_twirling() }
+}
+
+pub fn stop_twirling() {
+  if @screen != :title { @parade.stop_twirling() }
+}
 
 pub fn release(aim: Vector) {
+  if @screen != :riding { return }
   if @parade.twirl is some(whirl) { announcer.say(news.advice_after(whirl.stage())) }
   @parade.release(aim)
 }

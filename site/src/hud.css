@@ -10,7 +10,7 @@
 dl {
   display: flex;
   gap: 1.4rem;
-  margin: 0;
+  margin: 0 auto 0 0;
   padding: 0.4rem 1rem 0.35rem;
   border: 1px solid var(--edge);
   border-radius: 0.9rem;
@@ -35,6 +35,8 @@ dd {
   min-width: 4.4ch;
   color: var(--gold);
 }
+
+button { pointer-events: auto; }
 
 progress {
   position: fixed;

@@ -1,6 +1,8 @@
 // The figures along the top of the window, and the advice along the bottom.
+import icons { Icon }
 import ./announcer
 import ./game
+import ./pause
 
 pub view Hud() {
   <header class="hud">
@@ -13,6 +15,9 @@ pub view Hud() {
       max="100"
       value={(game.parade.progress() * 100.0).round()}
     ></progress>
+    <button class="round" aria-label="Pause" title="Pause (P)" on.click={pause.pause()}>
+      <Icon name={icons.pause}/>
+    </button>
   </header>
   <p class="advice" role="status">{announcer.message}</p>
 }

@@ -10,6 +10,7 @@ pub fn start_ride(is_touch: Bool = false) -> Ride {
   tab.resize(1000, 760)
   tab.set_frame_rate(10)
   tab.visit("/")
+  tab.click("Start the parade")
   Ride { tab }
 }
 

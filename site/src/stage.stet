@@ -14,9 +14,10 @@ const longest_frame = 0.25
 pub view Stage() {
   <canvas
     id="street"
+    class={game.screen.name}
     role="img"
     aria-label="A street of iron balconies"
-    on.pointerdown={controls.press(event)}
+    on.pointerdown={if game.screen == :riding { controls.press(event) }}
     on.pointermove={controls.move(event)}
     on.pointerup={controls.lift(event)}
     on.pointercancel={controls.cancel(event)}
@@ -39,26 +40,28 @@ fn animate(canvas: HTMLCanvasElement) {
 }
 
 fn draw(pen: Pen, density: F64) {
-  is_calm = Window.matches_media("(prefers-reduced-motion: reduce)")
   picture = Scene {
     camera: game.camera,
     parade: game.parade,
     catches: game.catches,
     callouts: announcer.callouts,
-    seconds: if is_calm { 0.0 } else { game.seconds },
-    is_calm,
+    seconds: game.seconds,
+    is_calm: game.is_calm,
   }
 
   scene.look_through(pen, game.camera, density)
   picture.draw(pen)
-  picture.draw_chances(pen)
-  sight.draw(pen, controls.aim, game.parade.twirl)
+  if game.screen == :riding and game.parade.beads_in_hand() is not none {
+    picture.draw_chances(pen)
+    sight.draw(pen, controls.aim, game.parade.twirl)
+  }
 }
 
 // Returns how many of the canvas's pixels there are to a CSS pixel.
 fn fit_to_window(canvas: HTMLCanvasElement) -> F64 {
   (width, height) = Window.size()
-  game.resize(Viewport { width: F64(width), height: F64(height) })
+  is_calm = Window.matches_media("(prefers-reduced-motion: reduce)")
+  game.fit_device(Viewport { width: F64(width), height: F64(height) }, is_calm)
   density = min(window.device_pixel_ratio, 2.0)
   across = (F64(width) * density).to_int_clamped(1, 16_384)
   down = (F64(height) * density).to_int_clamped(1, 16_384)

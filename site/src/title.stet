@@ -1,0 +1,25 @@
+// The first screen, which says how to play.
+import ./game
+import ./rules/catches { Kind }
+
+pub view Title() {
+  <section class="title panel">
+    <h1>"Beads " <small>"on the"</small> " Balcony"</h1>
+    <p class="lead">"You have the best spot on the float, and one street to cover in beads."</p>
+    <ol>
+      <li><b>"Point"</b> " at a gold-tipped post, and follow it."</li>
+      <li><b>"Hold"</b> " the button to twirl a necklace."</li>
+      <li><b>"Let go"</b> " as the loop opens and glows gold."</li>
+    </ol>
+    <dl>
+      <div><dt>"Drape a rail"</dt><dd>"{Kind.drape.points()}"</dd></div>
+      <div><dt>"Ring a post"</dt><dd>"{Kind.ringer.points()}"</dd></div>
+      <div>
+        <dt>"Grow a chain"</dt>
+        <dd>"{Kind.link(1).points()}, {Kind.link(2).points()}, {Kind.link(3).points()}…"</dd>
+      </div>
+    </dl>
+    <button class="gilt" autofocus on.click={game.start()}>"Start the parade"</button>
+    <p class="keys">"Or aim with the arrow keys, and hold " <kbd>"Space"</kbd> "."</p>
+  </section>
+}
