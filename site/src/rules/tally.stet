@@ -54,3 +54,11 @@ pub table title_for(score: Int) -> Str {
   2500..=3499 => "Captain of the Krewe"
   else        => "Monarch of Carnival"
 }
+
+// Such as "2 ringers, 1 link".
+pub fn Tally.in_words(self) -> Text {
+  [(@ringers, "ringer", "ringers"), (@links, "link", "links"), (@drapes, "drape", "drapes")]
+    .filter(kind => kind.0 > 0)
+    .map(((count, one, several)) => count.with_noun(one, several))
+    .join(", ")
+}

@@ -21,3 +21,8 @@ test "misses add up to nothing" {
     == Tally { score: 0, ringers: 0, links: 0, drapes: 0, longest_chain: 0 }
   expect decorated([none, none]).is_empty()
 }
+
+test "a tally's words leave out the kinds that there are none of" {
+  expect tally_of(judged).in_words() == "2 ringers, 3 links, 1 drape"
+  expect tally_on(4, judged).in_words() == "1 ringer, 2 links"
+}

@@ -1,0 +1,91 @@
+// The stroll back along the street after the parade, which stops at each decorated balcony.
+import ./catches { Catch }
+import ./street
+import ./tally
+
+// `stops` are balconies, in their order along the street, and `at` is the position of the one
+// that's being shown. The view is centered on `x`, and is gliding to `destination`.
+pub type Tour {
+  pub readonly stops: List<Int>,
+  pub readonly at: Size,
+  pub readonly x: F64,
+  destination: F64,
+}
+  claim @at < @stops.size or (@stops.is_empty() and @at == 0)
+
+// It begins at the last stop, with the view gliding there from `x`.
+pub fn Tour.new(judged: [Catch?], x: F64) -> Tour {
+  // It stops at every balcony that's holding a necklace, and at no other.
+  claim every balcony in 0..street.balconies.size {
+    result.stops.has(balcony) == judged.any(held => held?.balcony == balcony)
+  }
+
+  claim result.stops.is_empty() or result.at == result.stops.size - 1
+
+  stops = tally.decorated(judged)
+  last = stops.last() else return Tour { stops, at: 0, x, destination: x }
+  Tour { stops, at: stops.size - 1, x, destination: middle_of(last) }
+}
+
+pub fn Tour.balcony(self) -> Int? { @stops.get(@at) }
+
+pub fn Tour.can_go_back(self) -> Bool { @at > 0 }
+pub fn Tour.can_go_on(self) -> Bool { @at + 1 < @stops.size }
+
+pub fn Tour.go_back(edit self) {
+  // No stop is ever skipped.
+  claim @at == max(old @at - 1, 0) and @stops == old @stops
+
+  if @can_go_back() { @at -= 1 }
+  @head_for_stop()
+}
+
+pub fn Tour.go_on(edit self) {
+  claim @at == (if old @at + 1 < @stops.size { old @at + 1 } else { old @at })
+    and @stops == old @stops
+
+  if @can_go_on() { @at += 1 }
+  @head_for_stop()
+}
+
+pub fn Tour.go_to(edit self, balcony: Int) {
+  @at = @stops.find(balcony) else return
+  @head_for_stop()
+}
+
+fn Tour.head_for_stop(edit self) {
+  if @balcony() is some(balcony) { @destination = middle_of(balcony) }
+}
+
+// Moves the view at once, as a drag does.
+pub fn Tour.drag(edit self, distance: F64) {
+  @x = within_street(@x + distance)
+  @destination = @x
+  @choose_nearest()
+}
+
+// Sends the view gliding further, as a wheel or a flick does.
+pub fn Tour.scroll(edit self, distance: F64) {
+  @destination = within_street(@destination + distance)
+  @choose_nearest()
+}
+
+// Of two floors of one house, the one that's already chosen stays so.
+fn Tour.choose_nearest(edit self) {
+  for stop in 0..@stops.size {
+    if @distance_to(@stops[stop]) < @distance_to(@stops[@at]) { @at = stop }
+  }
+}
+
+fn Tour.distance_to(self, balcony: Int) -> F64 { (middle_of(balcony) - @destination).abs() }
+
+pub fn Tour.glide(edit self, seconds: F64) {
+  @x += (@destination - @x) * (1.0 - (-6.0 * seconds).exp())
+}
+
+fn within_street(x: F64) -> F64 { x.clamp(street.houses[0].left, street.end) }
+
+fn middle_of(balcony: Int) -> F64 {
+  railing = street.balconies[balcony].railing
+  (railing.left + railing.right) / 2.0
+}

@@ -1,0 +1,38 @@
+// Balconies 3 and 4 are the two floors of one house.
+fn tour_of(balconies: [Int]) -> Tour {
+  Tour(balconies.map(balcony => some(Catch { kind: :drape, balcony })), 5000.0)
+}
+
+test "going back from the end visits each decorated balcony once, in order" {
+  var tour = tour_of([4, 13, 0, 3, 4]), seen = List<Int?>()
+  for _ in 0..5 {
+    seen.push(tour.balcony())
+    tour.go_back()
+  }
+
+  expect seen == [13, 4, 3, 0, 0]
+  tour.glide(10.0)
+  expect tour.x.is_near(570.0, 0.01)
+}
+
+test "scrolling chooses the nearest stop, and ends where the houses do" {
+  var tour = tour_of([0, 3, 4, 13])
+  tour.drag(-3000.0)
+  expect (tour.balcony(), tour.x) == (3, 2000.0)
+  tour.go_on()
+  tour.scroll(50.0)
+  expect tour.balcony() == 4
+  tour.drag(-9000.0)
+  expect (tour.balcony(), tour.x) == (0, 360.0)
+  tour.drag(9000.0)
+  expect (tour.balcony(), tour.x) == (13, 5180.0)
+}
+
+test "a bare street has no stops, but can still be scrolled" {
+  var tour = tour_of([])
+  tour.go_back()
+  tour.go_on()
+  tour.go_to(3)
+  tour.drag(-100.0)
+  expect (tour.balcony(), tour.x) == (none, 4900.0)
+}
