@@ -33,6 +33,7 @@ canvas {
 }
 
 canvas.riding { cursor: crosshair; }
+canvas.touring { cursor: grab; }
 
 .panel {
   border: 1px solid var(--edge);
@@ -67,4 +68,19 @@ button.round {
   flex: none;
   width: 2.75rem;
   padding: 0;
+}
+
+dialog.panel {
+  display: grid;
+  gap: 0.7rem;
+  padding: 1.6rem;
+  text-align: center;
+}
+
+dialog.panel > * { margin: 0; }
+dialog::backdrop { background: rgb(12 4 32 / 0.3); backdrop-filter: none; }
+
+dialog h2 {
+  color: var(--gold);
+  font: italic 700 1.8rem/1.15 var(--font-heading);
 }

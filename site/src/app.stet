@@ -2,20 +2,26 @@
 import widgets/shortcuts { Command }
 import ./controls
 import ./game
+import ./guide { Guide }
+import ./results { Results }
+import ./stroll
 import ./hud { Hud }
 import ./pause { Paused }
 import ./stage { Stage }
 import ./title { Title }
 
-type Shortcut = pause
+type Shortcut = pause | previous | next
 
-live commands: List<Command<Shortcut>> = if game.screen == :riding {
-  [
+live commands: List<Command<Shortcut>> = match game.screen {
+  :riding => [
     Command { id: :pause, label: "Pause", keys: "p" },
     Command { id: :pause, label: "Pause", keys: "escape" },
   ]
-} else {
-  []
+  :touring => [
+    Command { id: :previous, label: "Previous balcony", keys: "left" },
+    Command { id: :next, label: "Next balcony", keys: "right" },
+  ]
+  else => []
 }
 
 var listener = shortcuts.Listener()
@@ -23,18 +29,21 @@ var listener = shortcuts.Listener()
 fn key_down(event: KeyEvent) {
   match @listener.press(event, @commands) {
     some(:pause) => pause.pause()
+    some(:previous) => stroll.go_back()
+    some(:next) => stroll.go_on()
     none => if game.screen == :riding { controls.key_down(event) }
   }
 }
 
 view Page() {
-  <main
-    class="dark"
-    on.keydown={key_down(event)}
-    on.keyup={if game.screen == :riding { controls.key_up(event) }}
-  >
+  <main class="dark" on.keydown={key_down(event)} on.keyup={controls.key_up(event)}>
     <Stage/>
-    if game.screen == :title { <Title/> } else { <Hud/> }
+    match game.screen {
+      :title => <Title/>
+      :riding | :paused => <Hud/>
+      :finished => <Results/>
+      :touring => <Guide/>
+    }
     if game.screen == :paused { <Paused/> }
   </main>
 }

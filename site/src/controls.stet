@@ -51,7 +51,7 @@ pub fn key_down(event: KeyEvent) {
 
 pub fn key_up(event: KeyEvent) {
   @arrows.swap_remove(event.key)
-  if event.key != " " { return }
+  if event.key != " " or game.screen != :riding { return }
 
   // Otherwise this would also click a button that has the focus.
   event.prevent_default()
@@ -85,8 +85,8 @@ fn aim_at(across: F64, down: F64) {
 }
 
 fn take_hold(grip: Grip) {
-  @grip = grip
   game.start_twirling()
+  if game.parade.twirl is not none { @grip = grip }
 }
 
 fn let_go() {

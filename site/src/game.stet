@@ -1,5 +1,6 @@
 // The game's state, and the ways that it changes.
 import ./announcer
+import ./stroll
 import ./rules/camera { Camera, Viewport }
 import ./rules/news
 import ./rules/parade { Parade }
@@ -13,7 +14,7 @@ const rider_share = 0.3
 // In a wide window, the title takes up the left.
 const rehearsal_share = 0.48
 
-pub type Screen = title | riding | paused
+pub type Screen = title | riding | paused | finished | touring
 
 pub var screen = Screen.title
 pub var parade = rehearsal.warmed_up()
@@ -25,11 +26,11 @@ pub var is_calm = false
 // The time that the scenery moves by.
 pub var seconds = 0.0
 
-pub live camera = Camera(
-  @viewport,
-  @parade.float_x,
-  if @screen == :title and @viewport.width > 700.0 { rehearsal_share } else { rider_share },
-)
+pub live camera = match @screen {
+  :title if @viewport.width > 700.0 => Camera(@viewport, @parade.float_x, rehearsal_share)
+  :touring => Camera(@viewport, stroll.tour.x, 0.5)
+  else => Camera(@viewport, @parade.float_x, rider_share)
+}
 
 pub live catches = @parade.catches()
 pub live tally = tally_of(@catches)
@@ -44,7 +45,9 @@ pub fn advance(seconds: F64) {
     :paused => return
     :title if @is_calm => return
     :title => rehearse(seconds)
-    :riding => @parade.advance(seconds)
+    :riding => ride(seconds)
+    :finished => {}
+    :touring => stroll.glide(seconds, at_once: @is_calm)
   }
 
   if not @is_calm { @seconds += seconds }
@@ -54,6 +57,11 @@ pub fn advance(seconds: F64) {
 fn rehearse(seconds: F64) {
   if @parade.is_over() { @parade = Parade() }
   rehearsal.advance(edit @parade, seconds)
+}
+
+fn ride(seconds: F64) {
+  @parade.advance(seconds)
+  if @parade.is_over() { show_results() }
 }
 
 pub fn start() {
@@ -68,6 +76,19 @@ pub fn pause() {
 
 pub fn resume() {
   if @screen == :paused { @screen = :riding }
+}
+
+pub fn skip_to_end() {
+  @parade.retire()
+  announcer.say("On to the end of the street!")
+  resume()
+}
+
+pub fn show_results() { @screen = :finished }
+
+pub fn start_tour() {
+  stroll.begin(@catches, @camera.left + @camera.width / 2.0)
+  @screen = :touring
 }
 
 pub fn start_twirling() {

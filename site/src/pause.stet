@@ -17,9 +17,10 @@ task pause_when_away {
 }
 
 pub view Paused() {
-  <dialog.Dialog class="panel paused" aria-label="Paused" on.close={game.resume()}>
+  <dialog.Dialog class="panel" aria-label="Paused" on.close={game.resume()}>
     <h2>"The band takes five"</h2>
     <button class="gilt" autofocus on.click={game.resume()}>"Roll on"</button>
+    <button on.click={game.skip_to_end()}>"Skip to the end"</button>
     <button on.click={game.start()}>"Start over"</button>
   </dialog.Dialog>
 }

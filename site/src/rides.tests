@@ -1,5 +1,5 @@
 // What the page tests share. They use a window in which a pixel is one of the street's units.
-import test_tabs { BrowserTab, css, open_blank_tab, wait }
+import test_tabs { BrowserTab, becomes_true, css, open_blank_tab, wait }
 
 // `seconds` is how long the float has been rolling.
 pub data Ride { tab: BrowserTab, seconds: F64 = 0.0 }
@@ -38,3 +38,22 @@ pub fn Ride.throw_at(edit self, x: F64, y: F64) {
 pub fn Ride.figures(self) -> List<Text> { @tab.texts(css(".hud dd")) }
 
 pub fn Ride.advice(self) -> Text { @tab.texts(css(".advice")).join("") }
+
+pub fn Ride.skip_to_end(self) {
+  @tab.click("Pause")
+  @tab.click("Skip to the end")
+  expect becomes_true(15s, () => @tab.is_visible("Stroll back down the street"))
+}
+
+// Leaves a ringer with a link and a drape on the first balcony, a miss in the road, and a ringer on
+// the second balcony. That's 175 and 100 points.
+pub fn decorated_ride() -> Ride {
+  var ride = start_ride()
+  ride.throw_at(670.0, 365.0)
+  ride.throw_at(520.0, 365.0)
+  ride.throw_at(300.0, 200.0)
+  ride.throw_at(910.0, 155.0)
+  ride.throw_at(670.0, 445.0)
+  ride.skip_to_end()
+  ride
+}

@@ -2,6 +2,7 @@
 import browser
 import ./controls
 import ./game
+import ./stroll
 import ./paint/sight
 import ./announcer
 import ./paint/pen { Pen }
@@ -17,10 +18,23 @@ pub view Stage() {
     class={game.screen.name}
     role="img"
     aria-label="A street of iron balconies"
-    on.pointerdown={if game.screen == :riding { controls.press(event) }}
-    on.pointermove={controls.move(event)}
-    on.pointerup={controls.lift(event)}
-    on.pointercancel={controls.cancel(event)}
+    on.pointerdown={match game.screen {
+      :riding => controls.press(event)
+      :touring => stroll.press(event)
+      else => {}
+    }}
+    on.pointermove={
+      if game.screen == :touring { stroll.move(event, game.camera) } else { controls.move(event) }
+    }
+    on.pointerup={
+      controls.lift(event)
+      stroll.lift(event, game.camera)
+    }
+    on.pointercancel={
+      controls.cancel(event)
+      stroll.cancel(event)
+    }
+    on.wheel={if game.screen == :touring { stroll.turn_wheel(event, game.camera) }}
     on.contextmenu.prevent={}
     on.mount={await animate(element)}
   ></canvas>
@@ -47,6 +61,7 @@ fn draw(pen: Pen, density: F64) {
     callouts: announcer.callouts,
     seconds: game.seconds,
     is_calm: game.is_calm,
+    has_fireworks: game.screen is :finished | :touring,
   }
 
   scene.look_through(pen, game.camera, density)
@@ -54,6 +69,10 @@ fn draw(pen: Pen, density: F64) {
   if game.screen == :riding and game.parade.beads_in_hand() is not none {
     picture.draw_chances(pen)
     sight.draw(pen, controls.aim, game.parade.twirl)
+  }
+
+  if game.screen == :touring and stroll.tour.balcony() is some(balcony) {
+    picture.draw_spotlight(pen, balcony)
   }
 }
 

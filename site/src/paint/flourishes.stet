@@ -71,3 +71,10 @@ pub fn draw_sparkle(pen: Pen, at: Spot, seconds: F64) {
   polygon(pen, "#fff", [(x - ray, y), (x, y - 2.0), (x + ray, y), (x, y + 2.0)])
   polygon(pen, "#fff", [(x, y - ray), (x - 2.0, y), (x, y + ray), (x + 2.0, y)])
 }
+
+pub fn draw_pointers(pen: Pen, railing: Railing) {
+  y = railing.rail + street.railing_height / 2.0
+  for (x, away) in [(railing.left - 8.0, -14.0), (railing.right + 8.0, 14.0)] {
+    polygon(pen, colors.gold, [(x, y), (x + away, y - 10.0), (x + away, y + 10.0)])
+  }
+}

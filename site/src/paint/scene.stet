@@ -23,6 +23,7 @@ pub data Scene {
   callouts: [Callout],
   seconds: F64,
   is_calm: Bool,
+  has_fireworks: Bool,
 }
 
 // Makes the pen draw in the street's units. `density` is the canvas's pixels to a CSS pixel.
@@ -36,6 +37,7 @@ pub fn look_through(pen: Pen, camera: Camera, density: F64) {
 
 pub fn Scene.draw(self, pen: Pen) {
   sky.draw(pen, @camera, @seconds)
+  if @has_fireworks and not @is_calm { sky.draw_fireworks(pen, @camera, @seconds) }
   roadside.draw_gardens(pen, @camera)
   roadside.draw_road(pen, @camera)
   houses.draw(pen, @camera)
@@ -98,4 +100,19 @@ pub fn Scene.draw_chances(self, pen: Pen) {
       flourishes.draw_sparkle(pen, spot_of(tail.at), @seconds)
     }
   }
+}
+
+// Dims the street on each side of a balcony, and points to the floor that it's on.
+pub fn Scene.draw_spotlight(self, pen: Pen, balcony: Int) {
+  railing = street.balconies[balcony].railing
+  (left, right) = (railing.left - 130.0, railing.right + 130.0)
+  shade = pen.create_linear_gradient(left, 0, right, 0)
+  edge = 110.0 / (right - left)
+  for (at, opacity) in [(0.0, 0.35), (edge, 0.0), (1.0 - edge, 0.0), (1.0, 0.35)] {
+    shade.add_color_stop(at, "rgb(12 4 32 / {opacity})")
+  }
+
+  pen.fill_style = shade
+  pen.fill_rect(@camera.left, @camera.top, @camera.width, @camera.height)
+  flourishes.draw_pointers(pen, railing)
 }

@@ -1,9 +1,10 @@
 // The evening sky, and the far side of town. The further off a thing is, the slower it passes.
 import browser
+import math { tau }
 import ../rules/camera { Camera }
 import ../rules/street
 import ./colors
-import ./pen { Pen, box, disc, glow, multiples, noise, polygon }
+import ./pen { Pen, box, disc, glow, multiples, noise, pick, polygon, stroke }
 
 const skyline = "#3a1c58"
 
@@ -63,4 +64,27 @@ fn draw_cathedral(pen: Pen, x: F64) {
   }
 
   disc(pen, "#f3bd72", x, 305.0, 8.0)
+}
+
+// Each rocket bursts every two and a half seconds, in a new place.
+pub fn draw_fireworks(pen: Pen, camera: Camera, seconds: F64) {
+  for rocket in 0..5 {
+    time = seconds / 2.5 + F64(rocket) / 5.0
+    (seed, age) = (time.floor() * 5.0 + F64(rocket), time.floor_mod(1.0))
+    x = camera.left + camera.width * noise(seed)
+    y = camera.top + 70.0 + (150.0 - camera.top) * noise(seed + 0.5) + 30.0 * age * age
+    radius = 95.0 * (1.0 - (-5.0 * age).exp())
+    pen.begin_path()
+    for spark in 0..22 {
+      angle = tau * F64(spark) / 22.0
+      reach = radius * (if spark % 2 == 0 { 1.0 } else { 0.7 })
+      pen.move_to(x + reach * angle.cos(), y + reach * angle.sin())
+      pen.line_to(x + 0.8 * reach * angle.cos(), y + 0.8 * reach * angle.sin())
+    }
+
+    pen.global_alpha = 1.0 - age
+    stroke(pen, pick(["#d9a6ff", "#5df0ac", colors.gold], seed), 2.5)
+  }
+
+  pen.global_alpha = 1
 }

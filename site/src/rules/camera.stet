@@ -22,13 +22,12 @@ pub data Viewport { width: F64, height: F64 }
 pub data Camera { left: F64, top: F64, width: F64, height: F64, scale: F64 }
 
 // A camera that has `x` at `share` of the way across the window.
-pub fn Camera.new(viewport: Viewport, x: F64, share: F64, zoom: F64 = 1.0) -> Camera {
-  scale = zoom * max(0.01, min(viewport.height / picture_height, viewport.width / least_width))
+pub fn Camera.new(viewport: Viewport, x: F64, share: F64) -> Camera {
+  scale = max(0.01, min(viewport.height / picture_height, viewport.width / least_width))
   (width, height) = (viewport.width / scale, viewport.height / scale)
 
-  // Most of a tall window's spare room goes to the sky, and zooming in crops the road first.
-  spare = height - picture_height
-  top = -spare * (if spare > 0.0 { 0.62 } else { 0.3 })
+  // Most of a tall window's spare room goes to the sky.
+  top = 0.62 * (picture_height - height)
   Camera { left: x - share * width, top, width, height, scale }
 }
 

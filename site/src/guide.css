@@ -1,0 +1,70 @@
+header {
+  position: absolute;
+  inset: 0.75rem 0.75rem auto;
+  display: flex;
+  align-items: center;
+  gap: 0.5rem;
+  pointer-events: none;
+}
+
+header > :global(*) { pointer-events: auto; }
+
+.total {
+  margin: 0 auto 0 0;
+  padding: 0 1rem;
+  white-space: nowrap;
+}
+
+.total b {
+  color: var(--gold);
+  font: 700 1.5rem var(--font-heading);
+}
+
+.guide {
+  position: absolute;
+  inset: auto 0.6rem 0.6rem;
+  display: grid;
+  grid-template-columns: auto 1fr auto;
+  align-items: center;
+  gap: 0.4rem 0.6rem;
+  max-width: 36rem;
+  margin-inline: auto;
+  padding: 0.55rem 0.8rem 0.7rem;
+  text-align: center;
+}
+
+h2 {
+  margin: 0;
+  color: var(--gold);
+  font: italic 700 1.3rem/1.2 var(--font-heading);
+}
+
+.guide p { margin: 0; font-size: 0.85rem; text-wrap: balance; }
+
+nav {
+  grid-column: 1 / -1;
+  display: grid;
+  grid-auto-columns: 1fr;
+  gap: 3px;
+}
+
+nav button {
+  grid-row: 2;
+  min-width: 0;
+  min-height: 0;
+  height: 0.95rem;
+  padding: 0;
+  border: 0;
+  border-radius: 2px 2px 0.5rem 0.5rem;
+  background: #a35cf0;
+}
+
+nav button.upper { grid-row: 1; }
+nav button:disabled { background: #33254f; opacity: 1; }
+nav button:hover:enabled { background: #c596ff; }
+nav button:enabled[aria-current="true"] { background: var(--gold); }
+
+@media (max-height: 560px) {
+  nav { display: none; }
+  .guide { max-width: 28rem; padding-block: 0.25rem; }
+}

@@ -1,0 +1,86 @@
+import test_tabs { css, wait }
+import ./rides { Ride, decorated_ride, start_ride }
+
+with test_tabs
+
+fn caption(ride: Ride) -> List<Text> { ride.tab.texts(css(".guide h2, .guide p")) }
+
+const cafe: List<Text> = ["Café Lagniappe", "1 ringer, 1 link, 1 drape · 175 points"]
+const hotel: List<Text> = ["Hotel Magnolia", "1 ringer · 100 points"]
+
+// Whether there's a pink bead where the hotel's ringer hangs, with the hotel in the
+// middle.
+fn shows_pink_beads(ride: Ride) -> Bool {
+  List.filled_by(10, i => 184.0 + 2.0 * F64(i)).any(y => {
+    color = ride.tab.color_at(css("canvas"), 388.0, y)
+    (color.r, color.g, color.b) == (255, 133, 200)
+  })
+}
+
+test "the results add up the ride, and the tour shows each decorated balcony with its beads" {
+  set_time_limit(120s)
+  ride = decorated_ride()
+  expect ride.tab.texts(css("dialog h2, dialog .score")) == ["Sidewalk Sprinkler", "275 points"]
+  expect ride.tab.texts(css("dialog dd")) == ["2", "1", "1", "2", "2 of 14"]
+
+  ride.tab.click("Stroll back down the street")
+  wait(2s)
+  expect caption(ride) == hotel and shows_pink_beads(ride)
+  expect ride.tab.is_disabled("Next balcony") and ride.tab.is_disabled("Odile's Pralines")
+  ride.tab.click("Previous balcony")
+  wait(2s)
+  expect caption(ride) == cafe and not shows_pink_beads(ride)
+  expect ride.tab.is_disabled("Previous balcony")
+  ride.tab.press("right")
+  expect caption(ride) == hotel
+  ride.tab.click("Café Lagniappe")
+  expect caption(ride) == cafe
+  expect ride.tab.texts(css(".total")) == ["275 points"]
+  ride.tab.click(css(".total"))
+  expect ride.tab.is_visible("Sidewalk Sprinkler")
+}
+
+test "the street can be dragged or scrolled, and nothing is thrown" {
+  set_time_limit(120s)
+  ride = decorated_ride()
+  ride.tab.press("escape")
+  wait(2s)
+  ride.tab.point_at(css("canvas"), 200.0, 300.0)
+  ride.tab.pointer_down()
+  ride.tab.point_at(css("canvas"), 630.0, 300.0)
+  wait(500ms)
+  ride.tab.pointer_up()
+  expect caption(ride) == cafe
+  ride.tab.scroll_by(css("canvas"), 0.0, 430.0)
+  wait(2s)
+  expect caption(ride) == hotel and shows_pink_beads(ride)
+
+  ride.tab.click("Ride again")
+  expect ride.figures() == ["0", "36"]
+}
+
+test "a ride with no throws ends by itself, and its tour says that there's nothing to see" {
+  set_time_limit(120s)
+  ride = start_ride()
+  ride.tab.set_frame_rate(4)
+  ride.tab.resize(400, 300)
+  wait(80s)
+  expect ride.figures() == ["0", "36"]
+  wait(5s)
+  expect ride.tab.texts(css("dialog dd")) == ["0", "0", "0", "0", "0 of 14"]
+  ride.tab.click("Stroll back down the street")
+  expect caption(ride)[0] == "Not a bead in sight"
+}
+
+test "a button that's still held at the end of the street doesn't jam the next ride" {
+  set_time_limit(120s)
+  var ride = start_ride()
+  ride.tab.click("Pause")
+  ride.tab.click("Skip to the end")
+  ride.tab.key_down("space")
+  wait(10s)
+  ride.tab.key_up("space")
+  ride.tab.click("Ride again")
+  ride.throw_at(570.0, 365.0)
+  expect ride.figures() == ["0", "35"]
+}

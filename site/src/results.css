@@ -1,0 +1,25 @@
+.panel { width: 27rem; }
+
+.crowned {
+  color: var(--faint);
+  font-size: 0.85rem;
+}
+
+.score { color: var(--cream); }
+
+.score b {
+  font: 700 3.2rem/1 var(--font-heading);
+  font-variant-numeric: lining-nums;
+}
+
+dl {
+  display: flex;
+  flex-wrap: wrap;
+  justify-content: space-evenly;
+  gap: 0.4rem 1rem;
+  padding-block: 0.7rem;
+  border-block: 1px solid var(--edge);
+}
+
+dt { color: var(--faint); font-size: 0.8rem; }
+dd { margin: 0; font: 700 1.3rem var(--font-heading); }

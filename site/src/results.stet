@@ -1,0 +1,28 @@
+// How the ride went.
+import widgets/dialog
+import ./game
+import ./rules/street
+import ./rules/tally { decorated, title_for }
+
+pub view Results() {
+  live total = game.tally
+
+  <dialog.Dialog class="panel" aria-label="The end of the street" on.close={game.start_tour()}>
+    <p class="crowned">"The street names you"</p>
+    <h2>{title_for(@total.score)}</h2>
+    <p class="score"><b>{@total.score.with_commas()}</b> " points"</p>
+    <dl>
+      <div><dt>"Ringers"</dt><dd>"{@total.ringers}"</dd></div>
+      <div><dt>"Links"</dt><dd>"{@total.links}"</dd></div>
+      <div><dt>"Drapes"</dt><dd>"{@total.drapes}"</dd></div>
+      <div><dt>"Longest chain"</dt><dd>"{@total.longest_chain}"</dd></div>
+      <div>
+        <dt>"Balconies"</dt><dd>"{decorated(game.catches).size} of {street.balconies.size}"</dd>
+      </div>
+    </dl>
+    <button class="gilt" autofocus on.click={game.start_tour()}>
+      "Stroll back down the street"
+    </button>
+    <button on.click={game.start()}>"Ride again"</button>
+  </dialog.Dialog>
+}
