@@ -1,5 +1,6 @@
 // The game's state, and the ways that it changes.
 import ./announcer
+import ./best
 import ./stroll
 import ./rules/camera { Camera, Viewport }
 import ./rules/news
@@ -61,7 +62,10 @@ fn rehearse(seconds: F64) {
 
 fn ride(seconds: F64) {
   @parade.advance(seconds)
-  if @parade.is_over() { show_results() }
+  if @parade.is_over() {
+    best.record(@tally.score)
+    show_results()
+  }
 }
 
 pub fn start() {

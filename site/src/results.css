@@ -1,9 +1,11 @@
 .panel { width: 27rem; }
 
-.crowned {
+.crowned, .best {
   color: var(--faint);
   font-size: 0.85rem;
 }
+
+.best.new { color: #5df0ac; font-weight: 600; }
 
 .score { color: var(--cream); }
 

@@ -1,5 +1,6 @@
 // How the ride went.
 import widgets/dialog
+import ./best
 import ./game
 import ./rules/street
 import ./rules/tally { decorated, title_for }
@@ -11,6 +12,11 @@ pub view Results() {
     <p class="crowned">"The street names you"</p>
     <h2>{title_for(@total.score)}</h2>
     <p class="score"><b>{@total.score.with_commas()}</b> " points"</p>
+    if best.is_new {
+      <p class="best new">"Your best ride yet!"</p>
+    } else if best.score > 0 {
+      <p class="best">"Your best is {best.score.with_commas()}."</p>
+    }
     <dl>
       <div><dt>"Ringers"</dt><dd>"{@total.ringers}"</dd></div>
       <div><dt>"Links"</dt><dd>"{@total.links}"</dd></div>

@@ -51,7 +51,7 @@ dl {
 dt { color: var(--faint); font-size: 0.8rem; }
 dd { font: 700 1.2rem var(--font-heading); white-space: nowrap; }
 
-.keys { color: var(--faint); font-size: 0.82rem; text-align: center; }
+.keys, .best { color: var(--faint); font-size: 0.82rem; text-align: center; }
 
 @media (pointer: coarse) {
   .keys { display: none; }

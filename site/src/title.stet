@@ -1,4 +1,5 @@
 // The first screen, which says how to play.
+import ./best
 import ./game
 import ./rules/catches { Kind }
 
@@ -20,6 +21,7 @@ pub view Title() {
       </div>
     </dl>
     <button class="gilt" autofocus on.click={game.start()}>"Start the parade"</button>
+    if best.score > 0 { <p class="best">"Your best is {best.score.with_commas()}."</p> }
     <p class="keys">"Or aim with the arrow keys, and hold " <kbd>"Space"</kbd> "."</p>
   </section>
 }
