@@ -1,9 +1,10 @@
-// Tells the player what has just happened, beside the necklace and in a line of text.
+// Tells the player what has just happened, beside the necklace, in a line of text and by a sound.
 import ./paint/flourishes { Callout, callout_seconds }
 import ./rules/camera { spot_of }
 import ./rules/catches { Catch }
 import ./rules/necklace { Necklace }
 import ./rules/news { Outcome }
+import ./sound/cues
 
 pub var message: Text = news.first_advice
 pub var callouts: List<Callout> = []
@@ -26,6 +27,7 @@ pub fn keep_up(necklaces: [Necklace], judged: [Catch?], seconds: F64) {
   outcomes = news.outcomes(necklaces, judged)
   for item in news.news_between(@announced else outcomes, outcomes) {
     @callouts.push(Callout { news: item, at: spot_of(necklaces[item.necklace].cord.middle()) })
+    cues.announce(item.event)
     if item.sentence() is some(sentence) { @message = sentence }
   }
 

@@ -5,17 +5,19 @@ import ./game
 import ./guide { Guide }
 import ./results { Results }
 import ./stroll
+import ./sound/speaker
 import ./hud { Hud }
 import ./pause { Paused }
 import ./stage { Stage }
 import ./title { Title }
 
-type Shortcut = pause | previous | next
+type Shortcut = pause | mute | previous | next
 
 live commands: List<Command<Shortcut>> = match game.screen {
   :riding => [
     Command { id: :pause, label: "Pause", keys: "p" },
     Command { id: :pause, label: "Pause", keys: "escape" },
+    Command { id: :mute, label: "Sound on or off", keys: "m" },
   ]
   :touring => [
     Command { id: :previous, label: "Previous balcony", keys: "left" },
@@ -29,6 +31,7 @@ var listener = shortcuts.Listener()
 fn key_down(event: KeyEvent) {
   match @listener.press(event, @commands) {
     some(:pause) => pause.pause()
+    some(:mute) => speaker.toggle()
     some(:previous) => stroll.go_back()
     some(:next) => stroll.go_on()
     none => if game.screen == :riding { controls.key_down(event) }

@@ -62,3 +62,13 @@ test "starting over clears the street, the score and the advice" {
   expect ride.figures() == ["0", "36"]
   expect ride.advice() == "Point at a gold-tipped post, and hold the button down to twirl."
 }
+
+test "the sound can be turned off by its button or by M, and stays off" {
+  tab = start_ride().tab
+  expect tab.attribute("Sound", "aria-pressed") == "true"
+  if each(true, false) { tab.click("Sound") } else { tab.press("m") }
+  tab.reload()
+  tab.click("Start the parade")
+  expect tab.attribute("Sound", "aria-pressed") == "false"
+  expect tab.texts(css(".hud dd")) == ["0", "36"]
+}

@@ -1,5 +1,8 @@
 // The game's state, and the ways that it changes.
 import ./announcer
+import ./sound/band
+import ./sound/cues
+import ./sound/speaker
 import ./best
 import ./stroll
 import ./rules/camera { Camera, Viewport }
@@ -35,6 +38,20 @@ pub live camera = match @screen {
 
 pub live catches = @parade.catches()
 pub live tally = tally_of(@catches)
+
+live is_loop_open = @screen == :riding and @parade.twirl?.stage() == :open
+
+task play_music {
+  run while @screen == :riding and not speaker.is_muted
+
+  await band.play()
+}
+
+task ring_as_loop_opens {
+  run while @is_loop_open
+
+  cues.loop_opens()
+}
 
 pub fn fit_device(viewport: Viewport, is_calm: Bool) {
   @viewport = viewport
@@ -72,6 +89,7 @@ pub fn start() {
   @parade = Parade()
   @screen = :riding
   announcer.start_over()
+  speaker.wake()
 }
 
 pub fn pause() {
@@ -105,6 +123,8 @@ pub fn stop_twirling() {
 
 pub fn release(aim: Vector) {
   if @screen != :riding { return }
-  if @parade.twirl is some(whirl) { announcer.say(news.advice_after(whirl.stage())) }
+  whirl = @parade.twirl else return
+  announcer.say(news.advice_after(whirl.stage()))
+  cues.throw()
   @parade.release(aim)
 }

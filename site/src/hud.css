@@ -3,7 +3,7 @@
   inset: 0.75rem 0.75rem auto;
   display: flex;
   align-items: start;
-  gap: 0.75rem;
+  gap: 0.5rem;
   pointer-events: none;
 }
 

@@ -21,7 +21,9 @@ pub view Title() {
       </div>
     </dl>
     <button class="gilt" autofocus on.click={game.start()}>"Start the parade"</button>
-    if best.score > 0 { <p class="best">"Your best is {best.score.with_commas()}."</p> }
+    if best.score > 0 {
+      <p class="best">"Your best is {best.score.with_commas()}."</p>
+    }
     <p class="keys">"Or aim with the arrow keys, and hold " <kbd>"Space"</kbd> "."</p>
   </section>
 }
