@@ -3,12 +3,21 @@ import icons { Icon }
 import ./game
 import ./rules/street
 import ./rules/tally { tally_on }
+import ./stage { save_picture }
 import ./stroll
 
 pub view Guide() {
   <header>
     <button class="total" title="See the results again" on.click={game.show_results()}>
       <b>{game.tally.score.with_commas()}</b> " points"
+    </button>
+    <button
+      class="round"
+      aria-label="Save a picture"
+      title="Save a picture"
+      on.click={await save_picture()}
+    >
+      <Icon name={icons.camera}/>
     </button>
     <button class="gilt" on.click={game.start()}>"Ride again"</button>
   </header>

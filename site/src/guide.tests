@@ -1,4 +1,4 @@
-import test_tabs { css, wait }
+import test_tabs { becomes_true, css, wait }
 import ./rides { Ride, decorated_ride, start_ride }
 
 with test_tabs
@@ -83,4 +83,16 @@ test "a button that's still held at the end of the street doesn't jam the next r
   ride.tab.click("Ride again")
   ride.throw_at(570.0, 365.0)
   expect ride.figures() == ["0", "35"]
+}
+
+test "the street can be saved as a picture" {
+  set_time_limit(120s)
+  ride = start_ride()
+  ride.skip_to_end()
+  ride.tab.click("Stroll back down the street")
+  ride.tab.click("Save a picture")
+  expect becomes_true(5s, () => ride.tab.downloads().size == 1)
+  file = ride.tab.downloads()[0]
+  expect file.name == "beads-on-the-balcony.png"
+  expect (file.body.be32(16), file.body.be32(20)) == (1000, 760)
 }

@@ -91,3 +91,10 @@ fn fit_to_window(canvas: HTMLCanvasElement) -> F64 {
 
   density
 }
+
+// Downloads what the canvas shows.
+pub fn save_picture() {
+  canvas = document.element("canvas#street")
+  picture = await canvas.blob("image/png") else return
+  Files.download(File([picture], "beads-on-the-balcony.png", type: "image/png"))
+}
