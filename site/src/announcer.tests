@@ -5,7 +5,7 @@ with test_tabs
 
 test "a throw at the wrong moment gets advice that fits it" {
   var ride = start_ride()
-  expect ride.advice() == "Point at a gold-tipped post, and hold the button down to twirl."
+  expect ride.advice() == "Point at a gold-tipped post. Press and hold to twirl."
   for (seconds, advice) in [
     (0.1, "Keep holding. The loop needs a moment to open."),
     (0.7, "A little early. Let go while the ring is gold."),

@@ -3,12 +3,12 @@ import widgets/shortcuts { Command }
 import ./controls
 import ./game
 import ./guide { Guide }
-import ./results { Results }
-import ./stroll
-import ./sound/speaker
 import ./hud { Hud }
 import ./pause { Paused }
+import ./results { Results }
+import ./sound/speaker
 import ./stage { Stage }
+import ./stroll
 import ./title { Title }
 
 type Shortcut = pause | mute | previous | next

@@ -60,7 +60,7 @@ test "starting over clears the street, the score and the advice" {
   ride.tab.click("Start over")
   ride.pass(0.5)
   expect ride.figures() == ["0", "36"]
-  expect ride.advice() == "Point at a gold-tipped post, and hold the button down to twirl."
+  expect ride.advice() == "Point at a gold-tipped post. Press and hold to twirl."
 }
 
 test "the sound can be turned off by its button or by M, and stays off" {

@@ -1,16 +1,16 @@
 // The game's state, and the ways that it changes.
 import ./announcer
-import ./sound/band
-import ./sound/cues
-import ./sound/speaker
 import ./best
-import ./stroll
 import ./rules/camera { Camera, Viewport }
 import ./rules/news
 import ./rules/parade { Parade }
 import ./rules/rehearsal
 import ./rules/tally { tally_of }
 import ./rules/vector { Vector }
+import ./sound/band
+import ./sound/cues
+import ./sound/speaker
+import ./stroll
 
 // How far across the window the rider is. Most of the view is of what's coming.
 const rider_share = 0.3

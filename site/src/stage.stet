@@ -1,13 +1,13 @@
 // The canvas, and the loop that moves the game on and draws it.
 import browser
+import ./announcer
 import ./controls
 import ./game
-import ./stroll
-import ./paint/sight
-import ./announcer
 import ./paint/pen { Pen }
 import ./paint/scene { Scene }
+import ./paint/sight
 import ./rules/camera { Viewport }
+import ./stroll
 
 // A hidden tab gets no frames, so a longer gap than this counts as only this long.
 const longest_frame = 0.25

@@ -9,7 +9,7 @@ pub view Title() {
     <p class="lead">"You have the best spot on the float, and one street to cover in beads."</p>
     <ol>
       <li><b>"Point"</b> " at a gold-tipped post, and follow it."</li>
-      <li><b>"Hold"</b> " the button to twirl a necklace."</li>
+      <li><b>"Press and hold"</b> " to twirl a necklace."</li>
       <li><b>"Let go"</b> " as the loop opens and glows gold."</li>
     </ol>
     <dl>

@@ -1,13 +1,13 @@
 // The balconies. A floor is drawn behind the people and beads that are on it, and its ironwork in
 // front of them.
 import browser
-import math { pi, tau }
+import math { pi }
 import ../rules/camera { spot_of }
 import ../rules/ironwork { Post, Railing }
 import ../rules/street { balcony_depth, frieze_height, railing_height }
 import ../rules/vector { Vector }
 import ./colors { iron }
-import ./pen { Pen, add_circle, box, disc, glow, line, oval, polygon, stroke }
+import ./pen { Pen, add_circle, box, glow, line, stroke }
 
 pub fn draw_floor(pen: Pen, railing: Railing) {
   front = railing.rail + railing_height

@@ -37,7 +37,7 @@ fn draw_rider(pen: Pen, hand_x: F64, hand_y: F64, seconds: F64) {
   disc(pen, skin, -13.0, -17.0, 12.0)
   people.draw_mask(pen, gold, -11.0, -19.0)
   for x in [-15.0, -6.0] { disc(pen, iron, x, -19.0, 1.6) }
-  oval(pen, cream, -10.0, -11.0, 3.6, 1.7)
+  people.draw_smile(pen, cream, -10.5, -12.5, 3.2)
   draw_hat(pen, 2.0 * (seconds * 6.0).sin())
 }
 

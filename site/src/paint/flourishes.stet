@@ -6,7 +6,7 @@ import ../rules/ironwork { Railing }
 import ../rules/news { News }
 import ../rules/street
 import ./colors
-import ./pen { Pen, box, disc, glow, multiples, noise, polygon }
+import ./pen { Pen, box, disc, glow, noise, polygon }
 
 pub const callout_seconds = 1.8
 

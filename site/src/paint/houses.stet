@@ -3,7 +3,7 @@ import browser
 import ../rules/camera { Camera }
 import ../rules/street { House, Paint }
 import ./colors
-import ./pen { Pen, arch, box, disc, glow, line, noise, polygon }
+import ./pen { Pen, arch, box, glow, noise, polygon }
 
 // Where the walls meet the pavement in the picture.
 pub const base = 619.0

@@ -17,7 +17,10 @@ pub fn oval(pen: Pen, color: Str, x: F64, y: F64, across: F64, down: F64, turn: 
 }
 
 pub fn disc(pen: Pen, color: Str, x: F64, y: F64, radius: F64) {
-  oval(pen, color, x, y, radius, radius)
+  pen.fill_style = color
+  pen.begin_path()
+  pen.arc(x, y, radius, 0, tau)
+  pen.fill()
 }
 
 // Adds a circle to the present path, without joining it to what's there.

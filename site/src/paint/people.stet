@@ -1,9 +1,10 @@
 // The neighbors on the balconies, and the crowd along the road.
 import browser
+import math { pi }
 import ../rules/camera { Camera }
 import ../rules/ironwork { Railing }
 import ./colors
-import ./pen { Pen, add_circle, disc, line, multiples, noise, oval, pick, polygon, stroke }
+import ./pen { Pen, disc, line, multiples, noise, oval, pick, polygon }
 
 const skins: List<Str> = ["#f2c29b", "#d99a6c", "#a9683f", "#7a4629", "#5c3420"]
 const clothes: List<Str> = ["#5b3aa0", "#1d7a5a", "#a8324f", "#2d5f9e", "#cdbfd8", "#3a2a55"]
@@ -53,7 +54,14 @@ fn draw_neighbor(pen: Pen, seed: F64, cheer: F64, seconds: F64) {
   }
 
   for side in [-3.5, 3.5] { disc(pen, colors.iron, side, -79.5, 1.2) }
-  oval(pen, "#5a1626", 0.0, -73.0, 2.6, 0.9 + 1.8 * cheer)
+  draw_smile(pen, "#5a1626", 0.0, -75.0, 2.4 + 2.6 * cheer)
+}
+
+pub fn draw_smile(pen: Pen, color: Str, x: F64, y: F64, depth: F64) {
+  pen.fill_style = color
+  pen.begin_path()
+  pen.ellipse(x, y, 3.8, depth, 0, 0, pi)
+  pen.fill()
 }
 
 pub fn draw_mask(pen: Pen, color: Str, x: F64, y: F64) {

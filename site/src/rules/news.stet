@@ -71,7 +71,7 @@ pub fn News.sentence(self) -> Text? {
   }
 }
 
-pub const first_advice = "Point at a gold-tipped post, and hold the button down to twirl."
+pub const first_advice = "Point at a gold-tipped post. Press and hold to twirl."
 
 // What to say about a necklace that was let go at this stage of its twirl.
 pub table advice_after(stage: Stage) -> Str {

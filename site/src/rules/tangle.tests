@@ -1,5 +1,5 @@
 import ./beads
-import ./catches { Catch, Kind }
+import ./catches { Kind }
 import ./twirl { Twirl }
 
 const railing = street.balconies[1].railing
