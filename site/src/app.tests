@@ -1,4 +1,4 @@
-import test_tabs { css, open_tab, role, wait }
+import test_tabs { becomes_true, css, open_tab, role, wait }
 import ./rides { start_ride }
 
 with test_tabs
@@ -71,4 +71,49 @@ test "the sound can be turned off by its button or by M, and stays off" {
   tab.click("Start the parade")
   expect tab.attribute("Sound", "aria-pressed") == "false"
   expect tab.texts(css(".hud dd")) == ["0", "36"]
+}
+
+test "every screen's controls fit a small phone, either way up" {
+  set_time_limit(120s)
+  (width, height) = each((340, 600), (640, 340))
+  tab = open_tab("/")
+  tab.set_frame_rate(4)
+  tab.resize(width, height)
+  for step in [
+    "Start the parade",
+    "Pause",
+    "Skip to the end",
+    "Stroll back down the street",
+    "Ride again",
+  ] {
+    expect becomes_true(15s, () => tab.is_visible(step))
+    wait(500ms)
+    for box in tab.bounding_boxes(css("button")) {
+      expect box.x >= 0.0 and box.x + box.width <= F64(width)
+      expect box.y >= 0.0 and box.y + box.height <= F64(height)
+    }
+
+    tab.click(step)
+  }
+}
+
+test "the title stands still for someone who has asked for less motion" {
+  is_calm = each(true, false)
+  tab = open_tab("/")
+  tab.set_frame_rate(10)
+  tab.resize(1000, 760)
+  tab.set_reduced_motion(is_calm)
+  wait(500ms)
+  before = [500.0, 600.0, 700.0, 800.0].map(x => tab.color_at(css("canvas"), x, 330.0))
+  wait(1s)
+  after = [500.0, 600.0, 700.0, 800.0].map(x => tab.color_at(css("canvas"), x, 330.0))
+  expect (before == after) == is_calm
+}
+
+test "nothing breaks, whatever is pressed" {
+  set_time_limit(120s)
+  tab = open_tab("/")
+  tab.set_frame_rate(4)
+  tab.resize(500, 400)
+  tab.run_random_steps(40)
 }

@@ -25,3 +25,16 @@ dl {
 
 dt { color: var(--faint); font-size: 0.8rem; }
 dd { margin: 0; font: 700 1.3rem var(--font-heading); }
+
+@media (max-height: 460px) {
+  dialog.panel {
+    grid-template-columns: 3fr 2fr;
+    gap: 0.5rem;
+    width: 30rem;
+    padding: 0.9rem 1.2rem;
+  }
+
+  p, h2, dl { grid-column: 1 / -1; }
+  .score b { font-size: 2.2rem; }
+  dl { padding-block: 0.3rem; }
+}

@@ -32,3 +32,13 @@ test "the first necklace hangs from the rider's hand, with its medallion at the 
   medallion = tab.color_at(css("canvas"), 344.0, 666.0)
   expect (medallion.r, medallion.g, medallion.b) == (179, 102, 255)
 }
+
+test "the necklace in the hand is drawn with its beads in their order" {
+  tab = start_ride().tab
+  wait(100ms)
+
+  // Beads 2 to 8 run down the loop's left side, seven apart. Each color has its own amount of red.
+  reds = List.filled_by(7, i => tab.color_at(css("canvas"), 337.0, 585.0 + 7.0 * F64(i)).r)
+  (purple, green, gold, pearl) = (179, 37, 255, 246)
+  expect reds == [green, green, gold, gold, pearl, purple, purple]
+}

@@ -45,7 +45,7 @@ pub fn Necklace.is_still(self) -> Bool { @still_seconds >= stillness_seconds }
 
 // Moves on by one of the cord's steps.
 pub fn Necklace.step(edit self, surroundings: [Solid]) {
-  claim @beads == old @beads
+  claim @beads == old @beads and identical(@settled, old @settled)
 
   if @is_flying() { @fly(surroundings) } else { @fall(surroundings) }
 }
@@ -81,6 +81,10 @@ fn drag_after(swinging_seconds: F64) -> F64 {
 // Notices whether the necklace has come to rest, `seconds` after the last look.
 pub fn Necklace.watch(edit self, seconds: F64) {
   claim @beads == old @beads
+
+  // A necklace only ever settles where it's lying, and once it has been still for a while.
+  claim identical(@settled, old @settled)
+    or (@is_still() and identical(@settled, some(@cord.points)))
 
   if @has_strayed() {
     @watched = @cord.points
