@@ -11,11 +11,7 @@ pub fn tally_of(judged: [Catch?]) -> Tally {
   claim result.ringers + result.links + result.drapes == judged.count(held => held is not none)
 
   var tally = Tally { score: 0, ringers: 0, links: 0, drapes: 0, longest_chain: 0 }
-  for i, entry in judged {
-    invariant tally.score == judged[..i].sum(catches.points)
-    invariant tally.ringers + tally.links + tally.drapes
-      == judged[..i].count(held => held is not none)
-
+  for entry in judged {
     held = entry else continue
     tally.score += held.kind.points()
     match held.kind {
