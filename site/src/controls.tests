@@ -44,6 +44,9 @@ test "the arrows move the sight, which stops at the window's edge" {
   ride.pass(2.0)
   ride.tab.key_up("right")
   expect ride.tab.color_at(css("canvas"), 999.0, 60.0).b == 214
+  ride.tab.key_down("down")
+  ride.pass(2.0)
+  expect ride.tab.color_at(css("canvas"), 999.0, 759.0).b == 214
 }
 
 test "a click in the middle of a twirl with Space throws nothing" {

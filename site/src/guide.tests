@@ -5,7 +5,7 @@ with test_tabs
 
 fn caption(ride: Ride) -> List<Text> { ride.tab.texts(css(".guide h2, .guide p")) }
 
-const cafe: List<Text> = ["Café Lagniappe", "1 ringer, 1 link, 1 drape · 175 points"]
+const cafe: List<Text> = ["Café Lagniappe", "3 ringers, 1 link, 3 drapes · 425 points"]
 const hotel: List<Text> = ["Hotel Magnolia", "1 ringer · 100 points"]
 
 // Whether there's a pink bead where the hotel's ringer hangs, with the hotel in the
@@ -20,8 +20,8 @@ fn shows_pink_beads(ride: Ride) -> Bool {
 test "the results add up the ride, and the tour shows each decorated balcony with its beads" {
   set_time_limit(120s)
   ride = decorated_ride()
-  expect ride.tab.texts(css("dialog h2, dialog .score")) == ["Sidewalk Sprinkler", "275 points"]
-  expect ride.tab.texts(css("dialog dd")) == ["2", "1", "1", "2", "2 of 14"]
+  expect ride.tab.texts(css("dialog h2, dialog .score")) == ["Sidewalk Sprinkler", "525 points"]
+  expect ride.tab.texts(css("dialog dd")) == ["4", "1", "3", "2", "2 of 14"]
 
   ride.tab.click("Stroll back down the street")
   wait(2s)
@@ -35,7 +35,7 @@ test "the results add up the ride, and the tour shows each decorated balcony wit
   expect caption(ride) == hotel
   ride.tab.click("Café Lagniappe")
   expect caption(ride) == cafe
-  expect ride.tab.texts(css(".total")) == ["275 points"]
+  expect ride.tab.texts(css(".total")) == ["525 points"]
   ride.tab.click(css(".total"))
   expect ride.tab.is_visible("Sidewalk Sprinkler")
 }

@@ -45,15 +45,15 @@ pub fn Ride.skip_to_end(self) {
   expect becomes_true(15s, () => @tab.is_visible("Stroll back down the street"))
 }
 
-// Leaves a ringer with a link and a drape on the first balcony, a miss in the road, and a ringer on
-// the second balcony. That's 175 and 100 points.
+// Leaves three ringers, a link and three drapes on the first balcony, a miss in the road, and a
+// ringer on the second balcony. That's 425 and 100 points, and no two counts are alike.
 pub fn decorated_ride() -> Ride {
   var ride = start_ride()
-  ride.throw_at(670.0, 365.0)
-  ride.throw_at(520.0, 365.0)
-  ride.throw_at(300.0, 200.0)
+  for x in [670.0, 520.0, 470.0] { ride.throw_at(x, 365.0) }
   ride.throw_at(910.0, 155.0)
+  ride.throw_at(300.0, 200.0)
   ride.throw_at(670.0, 445.0)
+  for x in [570.0, 620.0, 720.0] { ride.throw_at(x, 365.0) }
   ride.skip_to_end()
   ride
 }

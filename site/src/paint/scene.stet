@@ -4,7 +4,6 @@ import ../rules/camera { Camera, spot_of }
 import ../rules/catches { Catch }
 import ../rules/parade { Parade }
 import ../rules/street
-import ../rules/tangle
 import ./balconies
 import ./float
 import ./flourishes { Callout }
@@ -93,13 +92,8 @@ fn Scene.draw_float(self, pen: Pen) {
   }
 }
 
-// Marks the tails that are safe to throw at. A drape's isn't, since it can't bear the weight.
 pub fn Scene.draw_chances(self, pen: Pen) {
-  for tail in tangle.tails(@parade.thrown) {
-    if @catches[tail.necklace]?.kind is some(:ringer | :link(_)) {
-      flourishes.draw_sparkle(pen, spot_of(tail.at), @seconds)
-    }
-  }
+  for tail in @parade.safe_tails() { flourishes.draw_sparkle(pen, spot_of(tail), @seconds) }
 }
 
 // Dims the street on each side of a balcony, and points to the floor that it's on.

@@ -112,3 +112,11 @@ fn Parade.has_nothing_to_wait_for(self) -> Bool {
 pub fn Parade.is_over(self) -> Bool { @float_x >= finish and @has_nothing_to_wait_for() }
 
 pub fn Parade.catches(self) -> List<Catch?> { catches.judge(@thrown) }
+
+// The tails that are safe to throw at. A drape's isn't, since it can't bear the weight.
+pub fn Parade.safe_tails(self) -> List<Vector> {
+  judged = @catches()
+  tangle.tails(@thrown)
+    .filter(tail => judged[tail.necklace]?.kind is some(:ringer | :link(_)))
+    .map(tail => tail.at)
+}

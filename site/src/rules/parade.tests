@@ -83,3 +83,22 @@ test "a throw at the sky or at the crowd ends on the pavement" {
   expect parade.thrown[0].is_still()
   expect parade.thrown[0].cord.points.all(point => 610.0 < point.y < 640.0)
 }
+
+test "a ringer's tail is safe to throw at, and a drape's isn't" {
+  var parade = Parade()
+  throw(edit parade, first_post)
+  throw(edit parade, first_post + Vector { x: 150.0 })
+  run(edit parade, 3)
+  expect parade.catches().map(catches.points) == [100, 25]
+  expect parade.safe_tails().map(tail => tail.x.is_near(470.0, 15.0)) == [true]
+}
+
+test "the loop opens and shuts faster further down the street" {
+  var parade = Parade()
+  parade.start_twirling()
+  expect parade.twirl?.period == 1.3
+  parade.stop_twirling()
+  run(edit parade, 41)
+  parade.start_twirling()
+  expect (parade.twirl?.period else 0.0).is_near(1.1, 0.01)
+}

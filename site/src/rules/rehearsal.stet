@@ -1,7 +1,6 @@
 // A rider who plays by themselves, behind the title.
 import ./parade { Parade }
 import ./street
-import ./tangle
 import ./vector { Vector }
 
 // The rider throws at things this far ahead of the float, which is where the title doesn't hide
@@ -28,7 +27,7 @@ pub fn advance(edit ride: Parade, seconds: F64) {
 
 // The end of a chain if there's one in reach, and otherwise a post.
 fn next_target(ride: Parade) -> Vector? {
-  tails = tangle.tails(ride.thrown).map(tail => tail.at).filter(tail => is_in_reach(ride, tail))
+  tails = ride.safe_tails().filter(tail => is_in_reach(ride, tail))
   posts = street.balconies
     .flat_map(balcony => balcony.railing.posts.map(x => Vector {
       x,

@@ -26,3 +26,14 @@ test "a tally's words leave out the kinds that there are none of" {
   expect tally_of(judged).in_words() == "2 ringers, 3 links, 1 drape"
   expect tally_on(4, judged).in_words() == "1 ringer, 2 links"
 }
+
+test "a higher score earns a grander title" {
+  expect [0, 25, 600, 1500, 2500, 3500].map(score => title_for(score)) == [
+    "Just Along for the Ride",
+    "Sidewalk Sprinkler",
+    "Friend of the Krewe",
+    "Balcony Charmer",
+    "Captain of the Krewe",
+    "Monarch of Carnival",
+  ]
+}

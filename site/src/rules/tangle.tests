@@ -69,6 +69,7 @@ test "a link drags a drape off its rail, and both score nothing" {
   expect kinds(necklaces) == [:drape]
   throw(edit necklaces, open, last_tail(necklaces))
   expect kinds(necklaces) == [none, none]
+  expect necklaces[1].hook is none and tails(necklaces).is_empty()
   expect necklaces.all(necklace => necklace.cord.middle().y > street.ground - 30.0)
 }
 
