@@ -38,7 +38,7 @@ canvas.touring { cursor: grab; }
 .panel {
   border: 1px solid var(--edge);
   border-radius: 1.1rem;
-  background: rgb(21 10 43 / 0.95);
+  background: #180c30;
   box-shadow: 0 1rem 3rem rgb(5 0 20 / 0.5);
   color: var(--cream);
 }

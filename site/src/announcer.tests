@@ -47,11 +47,25 @@ test "a drape lights its balcony, until a link drags it off and takes its points
   expect not is_lit(ride)
   ride.throw_at(620.0, 365.0)
   ride.pass(2.5)
-  expect (ride.advice(), ride.figures()[0]) == ("Draped over the rail at Café Lagniappe.", "25")
+  expect (ride.advice(), ride.figures()[0])
+    == ("Draped over the rail at Café Lagniappe. For a ringer, follow a post as it passes.", "25")
   expect is_lit(ride)
   ride.throw_at(620.0, 445.0)
   ride.pass(4.0)
   expect ride.advice() == "A necklace slipped off at Café Lagniappe. Hang your chains from ringers."
   expect ride.figures() == ["0", "34"]
   expect not is_lit(ride)
+}
+
+test "the last necklace is announced, and no more can be thrown" {
+  set_time_limit(120s)
+  ride = start_ride()
+  ride.point_at(200.0, 600.0)
+  for _ in 0..35 { ride.tab.press("space") }
+  expect (ride.figures()[1], ride.advice())
+    == ("1", "Keep holding. The loop needs a moment to open.")
+  for _ in 0..2 {
+    ride.tab.press("space")
+    expect (ride.figures()[1], ride.advice()) == ("0", "That was your last throw.")
+  }
 }

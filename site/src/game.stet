@@ -124,7 +124,9 @@ pub fn stop_twirling() {
 pub fn release(aim: Vector) {
   if @screen != :riding { return }
   whirl = @parade.twirl else return
-  announcer.say(news.advice_after(whirl.stage()))
-  cues.throw()
   @parade.release(aim)
+  cues.throw()
+  announcer.say(
+    if @parade.can_twirl() { news.advice_after(whirl.stage()) } else { "That was your last throw." }
+  )
 }

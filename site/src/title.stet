@@ -2,11 +2,14 @@
 import ./best
 import ./game
 import ./rules/catches { Kind }
+import ./rules/parade { supply }
 
 pub view Title() {
   <section class="title panel">
     <h1>"Beads " <small>"on the"</small> " Balcony"</h1>
-    <p class="lead">"You have the best spot on the float, and one street to cover in beads."</p>
+    <p class="lead">
+      "You have the best spot on the float, {supply} necklaces, and one street to decorate."
+    </p>
     <ol>
       <li><b>"Point"</b> " at a gold-tipped post, and follow it."</li>
       <li><b>"Press and hold"</b> " to twirl a necklace."</li>

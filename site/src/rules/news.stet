@@ -62,7 +62,7 @@ pub fn News.sentence(self) -> Text? {
       place = street.balconies[held.balcony].name
       match held.kind {
         :ringer => "A ringer at {place}! Throw at its sparkling tail to start a chain."
-        :drape => "Draped over the rail at {place}."
+        :drape => "Draped over the rail at {place}. For a ringer, follow a post as it passes."
         :link(above) => "A chain of {above + 1} at {place}!"
       }
     }
