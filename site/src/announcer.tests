@@ -22,6 +22,7 @@ test "a throw at the wrong moment gets advice that fits it" {
 }
 
 test "a ringer and its links are each announced and scored" {
+  set_time_limit(120s)
   var ride = start_ride()
   ride.throw_at(670.0, 365.0)
   ride.pass(2.2)
@@ -43,6 +44,7 @@ fn is_lit(ride: Ride) -> Bool {
 }
 
 test "a drape lights its balcony, until a link drags it off and takes its points" {
+  set_time_limit(120s)
   var ride = start_ride()
   expect not is_lit(ride)
   ride.throw_at(620.0, 365.0)

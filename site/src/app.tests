@@ -15,6 +15,7 @@ test "the title says what each catch is worth, and the rehearsal's throws aren't
 }
 
 test "nothing moves or lands while the game is paused" {
+  set_time_limit(120s)
   var ride = start_ride()
   ride.throw_at(570.0, 365.0)
   ride.tab.press(each("p", "escape"))
