@@ -24,9 +24,16 @@ pub type Cord {
   previous: List<Vector>,
   pub readonly is_touching: Bool = false,
 }
+  // There's always one point for each bead.
+  claim @points.size == bead_count and @previous.size == bead_count
 
 // A cord that's standing still.
-pub fn Cord.new(points: [Vector]) -> Cord { Cord { points, previous: points } }
+pub fn Cord.new(points: [Vector]) -> Cord {
+  proved require points.size == bead_count
+  claim identical(result.points, points)
+
+  Cord { points, previous: points }
+}
 
 // Gives every bead the same velocity. The string is pulled to its length first, or that would fling
 // the beads about.

@@ -1,6 +1,7 @@
 // A necklace's flight from the rider's hand to just above where it was aimed. A spinning chain
 // keeps its shape in the air, so the loop arrives as open or as twisted as it was let go.
 import math { tau }
+import ./beads { bead_count }
 import ./street
 import ./vector { Vector }
 
@@ -18,8 +19,11 @@ const final_sink = 80.0
 
 // `shape` is where each bead was at the release, measured from the middle of the loop.
 pub type Flight { shape: List<Vector>, from: Vector, to: Vector, duration: F64, seconds: F64 = 0.0 }
+  claim @shape.size == bead_count
 
 pub fn Flight.new(points: [Vector], aim: Vector) -> Flight {
+  proved require points.size == bead_count
+
   from = vector.middle_of(points)
   to = Vector { x: aim.x, y: arrival_height(aim), z: landing_depth }
   Flight {

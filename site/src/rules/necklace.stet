@@ -32,9 +32,15 @@ pub type Necklace {
   still_seconds: F64 = 0.0,
   swinging_seconds: F64 = 0.0,
 }
+  // Bead `i` is at the cord's point `i`. No bead is ever without a point, or a point without a
+  // bead.
+  claim @beads.size == bead_count and @cord.points.size == @beads.size
+  claim @watched.size == bead_count and (if @settled is some(rest) { rest.size == bead_count })
 
 pub fn Necklace.new(beads: [Bead], points: [Vector], opening: F64, aim: Vector) -> Necklace {
-  claim result.beads == beads and result.settled is none
+  proved require beads.size == bead_count and points.size == bead_count
+  claim result.beads == beads and identical(result.cord.points, points)
+  claim result.settled is none and result.hook is none
 
   Necklace { beads, opening, cord: Cord(points), flight: Flight(points, aim), watched: points }
 }

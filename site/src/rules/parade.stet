@@ -53,23 +53,38 @@ pub fn Parade.beads_in_hand(self) -> List<Bead>? {
 }
 
 pub fn Parade.points_in_hand(self) -> List<Vector> {
+  claim result.size == beads.bead_count
+
   (@twirl else Twirl {}).shape().map(point => point + @shoulder())
 }
 
 pub fn Parade.start_twirling(edit self) {
+  claim identical(@thrown, old @thrown)
+
   if @twirl is none and @can_twirl() {
     @twirl = Twirl { period: first_period + (last_period - first_period) * @progress() }
   }
 }
 
 // The rider keeps the necklace.
-pub fn Parade.stop_twirling(edit self) { @twirl = none }
+pub fn Parade.stop_twirling(edit self) {
+  claim @twirl is none and identical(@thrown, old @thrown)
+
+  @twirl = none
+}
 
 pub fn Parade.release(edit self, aim: Vector) {
   // Only a twirl throws a necklace, and it throws just the one that was in the hand.
   claim @thrown.size == old @thrown.size + (if old @twirl is none { 0 } else { 1 })
   claim if old @twirl is not none { @thrown.last()?.beads == old @beads_in_hand() }
   claim @twirl is none
+
+  // Each bead sets out from where it was in the hand, and the earlier necklaces are left alone.
+  claim if old @twirl is not none {
+    identical(@thrown[@thrown.size - 1].cord.points, old @points_in_hand())
+  }
+
+  claim identical(@thrown[..old @thrown.size], old @thrown)
 
   whirl = @twirl else return
   target = Vector { x: aim.x, y: aim.y.clamp(highest_throw, street.ground) }
@@ -79,6 +94,8 @@ pub fn Parade.release(edit self, aim: Vector) {
 
 // The rider throws no more, and the float goes straight to the end of the street.
 pub fn Parade.retire(edit self) {
+  claim not @can_twirl() and @twirl is none and identical(@thrown, old @thrown)
+
   @twirl = none
   @has_retired = true
 }

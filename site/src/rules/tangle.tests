@@ -137,6 +137,21 @@ fn expect_rest_after(tosses: [Toss]) {
   }
 }
 
+test "a link's beads keep their places as it's reeled in, and so do those of the chain above" {
+  var necklaces = ringer_with_links(2)
+  launch(edit necklaces, open, last_tail(necklaces) + Vector { x: each(-20.0, 0.0, 20.0) })
+  while necklaces[3].is_flying() { tick(edit necklaces) }
+  while not moving_ones(necklaces).is_empty() {
+    before = necklaces
+    tick(edit necklaces)
+    for i, now in necklaces {
+      expect necklace.reshuffle(before[i].cord.points, now.cord.points) < cord.spacing / 2.0
+    }
+  }
+
+  expect kinds(necklaces)[3] == :link(3)
+}
+
 test "a loop that's still dropping over a post has no tail to catch on" {
   var necklaces = List<Necklace>()
   launch(edit necklaces, open, post)

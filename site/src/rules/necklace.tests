@@ -1,0 +1,30 @@
+import ./street
+import ./twirl { Twirl }
+
+const railing = street.balconies[0].railing
+
+// How far the beads moved about the loop's middle, on average. If they'd all moved along the string
+// by one place, this would be about `cord.spacing`, and if they'd been reversed it would be more.
+pub fn reshuffle(before: [Vector], after: [Vector]) -> F64 {
+  drift = vector.middle_of(after) - vector.middle_of(before)
+  var total = 0.0
+  for i, point in before { total += after[i].distance_to(point + drift) }
+  total / F64(before.size)
+}
+
+test "each bead keeps its place on the string, from the hand until it's at rest" (
+  hundredths: u8,
+  x: i8,
+  y: u8,
+) {
+  twirl = Twirl { seconds: F64(hundredths) / 100.0 }
+  in_hand = twirl.shape().map(point => point + Vector { x: 300.0, y: 505.0, z: 200.0 })
+  aim = Vector { x: railing.posts[1] + F64(x), y: railing.rail - 60.0 + F64(y) }
+  var necklace = Necklace(beads.strand(0), in_hand, twirl.opening(), aim)
+  while not necklace.is_still() {
+    before = necklace.cord.points
+    necklace.step(necklace.cord.surroundings())
+    necklace.watch(cord.step_seconds)
+    expect reshuffle(before, necklace.cord.points) < cord.spacing / 2.0
+  }
+}
