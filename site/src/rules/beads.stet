@@ -2,6 +2,9 @@
 
 pub const bead_count = 28
 
+// A bead's position on its string.
+pub type Place = Int where 0 <= it < bead_count
+
 // The rider holds bead 0, so the medallion hangs at the far end of the loop.
 const medallion_place = bead_count / 2
 

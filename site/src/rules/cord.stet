@@ -2,7 +2,7 @@
 //
 // Each step moves the beads on, and then nudges them until the string has its length again and
 // nothing is inside the ironwork. A bead's velocity is how far it went in the last step.
-import ./beads { bead_count }
+import ./beads { Place, bead_count }
 import ./solids { Solid, clearance }
 import ./vector { Vector }
 
@@ -47,8 +47,8 @@ pub fn Cord.middle(self) -> Vector { vector.middle_of(@points) }
 // The solids that the cord could reach in the next few steps.
 pub fn Cord.surroundings(self) -> List<Solid> { solids.near(@middle(), length / 2.0) }
 
-pub fn Cord.bead_nearest(self, target: Vector) -> Size {
-  var nearest: Size = 0
+pub fn Cord.bead_nearest(self, target: Vector) -> Place {
+  var nearest: Place = 0
   for i, point in @points {
     if point.distance_to(target) < @points[nearest].distance_to(target) { nearest = i }
   }
@@ -70,7 +70,7 @@ pub fn Cord.step(edit self, surroundings: [Solid], drag: F64) {
 }
 
 // A bead's neighbors go part of the way with it, or a heavy chain would pull it away from them.
-pub fn Cord.nudge(edit self, bead: Int, by: Vector) {
+pub fn Cord.nudge(edit self, bead: Place, by: Vector) {
   @points[bead] += by
   @points[(bead + 1) % bead_count] += by / 2.0
   @points[(bead + bead_count - 1) % bead_count] += by / 2.0
@@ -86,7 +86,7 @@ pub fn Cord.flatten(edit self, depth: F64) {
 
 // Spreads the two sides of a loop that hangs from bead `top`, as the stiffness of a real string
 // does.
-pub fn Cord.spread_below(edit self, top: Int) {
+pub fn Cord.spread_below(edit self, top: Place) {
   for down in 7..=9 {
     (left, right) = ((top + down) % bead_count, (top + bead_count - down) % bead_count)
     if @points[left].distance_to(@points[right]) < dangling_width {

@@ -1,5 +1,5 @@
 // A necklace that has left the rider's hand. It flies, falls, and comes to rest.
-import ./beads { Bead, bead_count }
+import ./beads { Bead, Place, bead_count }
 import ./cord { Cord }
 import ./flight { Flight }
 import ./solids { Solid }
@@ -17,7 +17,7 @@ const reel_speed = 140.0
 
 // One of this necklace's beads has caught on a bead of the necklace at position `onto`. `slack` is
 // how far apart they may still be.
-pub data Hook { onto: Size, their_bead: Size, own_bead: Size, slack: F64 }
+pub data Hook { onto: Size, their_bead: Place, own_bead: Place, slack: F64 }
 
 // `opening` is how wide the loop was when it was let go. `settled` is where the beads were when it
 // last came to rest, and is none until it has.
@@ -45,6 +45,9 @@ pub fn Necklace.new(beads: [Bead], points: [Vector], opening: F64, aim: Vector) 
   Necklace { beads, opening, cord: Cord(points), flight: Flight(points, aim), watched: points }
 }
 
+// The position of the necklace that this one hangs from.
+pub spec fn Necklace.carrier(self) -> Size? { @hook?.onto }
+
 pub fn Necklace.is_flying(self) -> Bool { @flight is not none }
 
 pub fn Necklace.is_still(self) -> Bool { @still_seconds >= stillness_seconds }
@@ -52,6 +55,7 @@ pub fn Necklace.is_still(self) -> Bool { @still_seconds >= stillness_seconds }
 // Moves on by one of the cord's steps.
 pub fn Necklace.step(edit self, surroundings: [Solid]) {
   claim @beads == old @beads and identical(@settled, old @settled)
+  claim @carrier() == old @carrier()
 
   if @is_flying() { @fly(surroundings) } else { @fall(surroundings) }
 }
@@ -86,7 +90,7 @@ fn drag_after(swinging_seconds: F64) -> F64 {
 
 // Notices whether the necklace has come to rest, `seconds` after the last look.
 pub fn Necklace.watch(edit self, seconds: F64) {
-  claim @beads == old @beads
+  claim @beads == old @beads and identical(@cord, old @cord) and identical(@hook, old @hook)
 
   // A necklace only ever settles where it's lying, and once it has been still for a while.
   claim identical(@settled, old @settled)
@@ -111,9 +115,9 @@ fn Necklace.has_strayed(self) -> Bool {
 
 // The bead on which another necklace can catch. A link's is opposite its own hook, even while it's
 // swinging. Any other's is its lowest on the street's side of the ironwork.
-pub fn Necklace.tail(self) -> Size? {
+pub fn Necklace.tail(self) -> Place? {
   if @hook is some(hook) { return (hook.own_bead + bead_count / 2) % bead_count }
-  var lowest: Size? = none, depth = F64.min_value()
+  var lowest: Place? = none, depth = F64.min_value()
   for i, point in @cord.points {
     if point.z > 0.0 and point.y > depth { (lowest, depth) = (i, point.y) }
   }
@@ -123,7 +127,8 @@ pub fn Necklace.tail(self) -> Size? {
 
 // A necklace that's caught on another, or dropped by it, has to settle all over again.
 pub fn Necklace.set_hook(edit self, hook: Hook?) {
-  claim @beads == old @beads
+  claim @beads == old @beads and identical(@cord, old @cord)
+  claim identical(@hook, hook) and @settled is none
 
   @hook = hook
   @settled = none
@@ -131,14 +136,16 @@ pub fn Necklace.set_hook(edit self, hook: Hook?) {
 }
 
 pub fn Necklace.stir(edit self) {
-  claim @beads == old @beads
+  claim @beads == old @beads and identical(@cord, old @cord)
+  claim identical(@hook, old @hook) and identical(@settled, old @settled)
 
   @still_seconds = 0.0
   @swinging_seconds = 0.0
 }
 
-pub fn Necklace.nudge(edit self, bead: Int, by: Vector) {
+pub fn Necklace.nudge(edit self, bead: Place, by: Vector) {
   claim @beads == old @beads
+  claim identical(@hook, old @hook) and identical(@settled, old @settled)
 
   @cord.nudge(bead, by)
 }

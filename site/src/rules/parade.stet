@@ -32,6 +32,7 @@ pub type Parade {
 }
   // A necklace always has the beads that it was strung with, in the same order.
   claim every i in 0..@thrown.size { @thrown[i].beads == beads.strand(i) }
+  claim tangle.are_in_chains(@thrown)
   // The rider never throws, or twirls, a necklace that they haven't got.
   claim @thrown.size <= supply and (@twirl is none or @thrown.size < supply)
 

@@ -1,4 +1,5 @@
 // All the necklaces that have been thrown, and how they catch and pull on each other.
+import ./beads { Place }
 import ./cord
 import ./ironwork
 import ./necklace { Hook, Necklace }
@@ -12,15 +13,26 @@ pub const tick_seconds = cord.step_seconds * F64(steps_a_tick)
 const least_headroom = 60.0
 
 // The dangling end of the necklace at position `necklace`, on which another could catch.
-pub data Tail { necklace: Size, bead: Size, at: Vector }
+pub data Tail { necklace: Size, bead: Place, at: Vector }
 
 // The necklaces are the same ones as before, each with the same beads in the same order.
 pub spec fn are_the_same(now: [Necklace], before: [Necklace]) -> Bool {
   now.size == before.size and every i in 0..now.size { now[i].beads == before[i].beads }
 }
 
+// A necklace only hangs from an earlier one, and no two hang from the same one. So a chain never
+// forks, and never hangs from itself.
+pub spec fn are_in_chains(necklaces: [Necklace]) -> Bool {
+  every i in 0..necklaces.size {
+    if necklaces[i].carrier() is some(above) {
+      above < i and every j in 0..necklaces.size { j == i or necklaces[j].carrier() != above }
+    }
+  }
+}
+
 pub fn tick(edit necklaces: List<Necklace>) {
-  claim are_the_same(necklaces, old necklaces)
+  proved require are_in_chains(necklaces)
+  claim are_the_same(necklaces, old necklaces) and are_in_chains(necklaces)
 
   moving = moving_ones(necklaces)
   surroundings = moving.map(i => necklaces[i].cord.surroundings())
@@ -30,6 +42,8 @@ pub fn tick(edit necklaces: List<Necklace>) {
   }
 
   for i in moving {
+    invariant are_the_same(necklaces, old necklaces) and are_in_chains(necklaces)
+
     necklaces[i].watch(tick_seconds)
     if necklaces[i].hook is some(hook) {
       if not is_hung(necklaces[hook.onto]) { necklaces[i].set_hook(none) }
@@ -72,13 +86,24 @@ fn is_hung(necklace: Necklace) -> Bool {
 
 // A necklace carries just one other, so each chain has one tail, at its very end.
 pub fn tails(necklaces: [Necklace]) -> List<Tail> {
+  claim every tail in result {
+    tail.necklace < necklaces.size and necklaces.all(other => other.carrier() != tail.necklace)
+  }
+
   var is_free = List.filled(necklaces.size, true)
-  for necklace in necklaces {
+  for i, necklace in necklaces {
+    invariant is_free.size == necklaces.size
+    invariant every j in 0..i {
+      if necklaces[j].carrier() is some(above) { above < is_free.size and not is_free[above] }
+    }
+
     if necklace.hook is some(hook) { is_free[hook.onto] = false }
   }
 
   var found = List<Tail>()
   for i, necklace in necklaces {
+    invariant every tail in found { tail.necklace < necklaces.size and is_free[tail.necklace] }
+
     bead = necklace.tail() else continue
     at = necklace.cord.points[bead]
     dangles = necklace.hook is not none or (necklace.settled is not none and is_hung(necklace))
@@ -94,6 +119,9 @@ fn Tail.offset_from(self, point: Vector) -> F64 { (@at.x - point.x).hypot(@at.y 
 
 // A falling loop catches on an earlier necklace's tail if that comes within its opening.
 fn try_to_catch(edit necklaces: List<Necklace>, i: Size) {
+  proved require are_in_chains(necklaces)
+  claim are_the_same(necklaces, old necklaces) and are_in_chains(necklaces)
+
   falling = necklaces[i]
   middle = falling.cord.middle()
   if falling.is_flying() or middle.z < 0.0 or middle.y > street.ground - least_headroom { return }
