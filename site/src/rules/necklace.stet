@@ -50,7 +50,11 @@ pub spec fn Necklace.carrier(self) -> Size? { @hook?.onto }
 
 pub fn Necklace.is_flying(self) -> Bool { @flight is not none }
 
-pub fn Necklace.is_still(self) -> Bool { @still_seconds >= stillness_seconds }
+pub fn Necklace.is_still(self) -> Bool {
+  claim result == (@still_seconds >= 0.3)
+
+  @still_seconds >= stillness_seconds
+}
 
 // Moves on by one of the cord's steps.
 pub fn Necklace.step(edit self, surroundings: [Solid]) {
@@ -95,6 +99,13 @@ pub fn Necklace.watch(edit self, seconds: F64) {
   // A necklace only ever settles where it's lying, and once it has been still for a while.
   claim identical(@settled, old @settled)
     or (@is_still() and identical(@settled, some(@cord.points)))
+  claim if @is_still() { identical(@settled, some(@cord.points)) }
+
+  // The wait starts over, from where the beads are now, if even one of them has moved. The claims
+  // spell out their limits, so that a change to a constant is noticed.
+  spec has_moved = any i, point in old @cord.points { point.distance_to(old @watched[i]) > 1.5 }
+  claim identical(@still_seconds, if has_moved { 0.0 } else { old @still_seconds + seconds })
+  claim identical(@watched, if has_moved { @cord.points } else { old @watched })
 
   if @has_strayed() {
     @watched = @cord.points
@@ -128,7 +139,7 @@ pub fn Necklace.tail(self) -> Place? {
 // A necklace that's caught on another, or dropped by it, has to settle all over again.
 pub fn Necklace.set_hook(edit self, hook: Hook?) {
   claim @beads == old @beads and identical(@cord, old @cord)
-  claim identical(@hook, hook) and @settled is none
+  claim identical(@hook, hook) and @settled is none and not @is_still()
 
   @hook = hook
   @settled = none

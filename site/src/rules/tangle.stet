@@ -30,9 +30,17 @@ pub spec fn are_in_chains(necklaces: [Necklace]) -> Bool {
   }
 }
 
+// If the necklace has a new resting place, that's just where it is now.
+spec fn rests_in_place(now: Necklace, before: Necklace) -> Bool {
+  now.settled is none
+    or identical(now.settled, before.settled)
+    or identical(now.settled, some(now.cord.points))
+}
+
 pub fn tick(edit necklaces: List<Necklace>) {
   proved require are_in_chains(necklaces)
   claim are_the_same(necklaces, old necklaces) and are_in_chains(necklaces)
+  claim every i, now in necklaces { rests_in_place(now, old necklaces[i]) }
 
   moving = moving_ones(necklaces)
   surroundings = moving.map(i => necklaces[i].cord.surroundings())
@@ -43,6 +51,7 @@ pub fn tick(edit necklaces: List<Necklace>) {
 
   for i in moving {
     invariant are_the_same(necklaces, old necklaces) and are_in_chains(necklaces)
+    invariant every j, now in necklaces { rests_in_place(now, old necklaces[j]) }
 
     necklaces[i].watch(tick_seconds)
     if necklaces[i].hook is some(hook) {
@@ -121,6 +130,10 @@ fn Tail.offset_from(self, point: Vector) -> F64 { (@at.x - point.x).hypot(@at.y 
 fn try_to_catch(edit necklaces: List<Necklace>, i: Size) {
   proved require are_in_chains(necklaces)
   claim are_the_same(necklaces, old necklaces) and are_in_chains(necklaces)
+  claim every j, now in necklaces {
+    identical(now.cord, old necklaces[j].cord)
+      and (now.settled is none or identical(now.settled, old necklaces[j].settled))
+  }
 
   falling = necklaces[i]
   middle = falling.cord.middle()

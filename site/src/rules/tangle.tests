@@ -107,6 +107,24 @@ test "however they're thrown, necklaces come to rest unbroken" (tosses: [Toss; 6
   expect_rest_after(tosses)
 }
 
+test "a necklace only settles once it has lain still for three tenths of a second" (toss: Toss) {
+  var necklaces = ringer_with_links(0), path = List<List<Vector>>()
+  anywhere = post + Vector { x: F64(toss.x), y: F64(toss.y) * 1.5 }
+  aim = if toss.at_tail { last_tail(necklaces) } else { anywhere }
+  launch(edit necklaces, F64(toss.hundredths) / 100.0, aim)
+  while necklaces[1].settled is none {
+    expect kinds(necklaces)[1] is none
+    tick(edit necklaces)
+    path.push(necklaces[1].cord.points)
+  }
+
+  // There are 120 ticks in a second. A bead may have been 1.5 to each side of where it was watched.
+  rest = necklaces[1].cord.points
+  for earlier in path[path.size - 36..] {
+    for i, point in earlier { expect point.distance_to(rest[i]) <= 3.0 }
+  }
+}
+
 test "a flurry of throws at one tail comes to rest unbroken" {
   for flurry in [[13, 15, 0, 12, 0], [168, 0, 168, 149, 168]] {
     expect_rest_after(flurry.map(n => Toss {
