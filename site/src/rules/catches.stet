@@ -93,12 +93,7 @@ fn ironwork_catch(necklace: Necklace) -> Catch? {
 
 // The catch of the earlier necklace that this one has settled on, if they're still joined.
 fn anchor_of(necklace: Necklace, necklaces: [Necklace], earlier: [Catch?]) -> Catch? {
-  // Nothing scores for hanging from a necklace that's holding nothing itself.
-  claim if result is some(anchor) {
-    necklace.settled is not none
-      and necklace.hook is some(hook)
-      and earlier.get(hook.onto) == some(some(anchor))
-  }
+  claim result == anchor_for(necklace, necklaces, earlier)
 
   hook = try necklace.hook
   anchor = try earlier.get(hook.onto)
@@ -111,6 +106,19 @@ fn anchor_of(necklace: Necklace, necklaces: [Necklace], earlier: [Catch?]) -> Ca
   }
 }
 
+// A link has settled, and its hook hasn't come apart: the two beads are no further from each other
+// than neighbors on a string. Nothing scores for hanging from a necklace that holds nothing itself.
+spec fn anchor_for(necklace: Necklace, necklaces: [Necklace], earlier: [Catch?]) -> Catch? {
+  hook = necklace.hook else return none
+  if necklace.settled is none or hook.onto >= min(earlier.size, necklaces.size) { return none }
+  gap = necklaces[hook.onto].cord.points[hook.their_bead] - necklace.cord.points[hook.own_bead]
+  if (gap.x * gap.x + gap.y * gap.y + gap.z * gap.z).sqrt() < 7.0 {
+    earlier[hook.onto]
+  } else {
+    none
+  }
+}
+
 // The necklace really holds the catch that it was given, and holds none that's worth more.
 pub spec fn is_fair(
   given: Catch?,
@@ -118,7 +126,7 @@ pub spec fn is_fair(
   necklaces: [Necklace],
   earlier: [Catch?],
 ) -> Bool {
-  anchor = anchor_of(necklace, necklaces, earlier)
+  anchor = anchor_for(necklace, necklaces, earlier)
   is_held = if given is some(held) {
     match held.kind {
       :ringer => is_ringer(necklace, street.balconies[held.balcony].railing)

@@ -1,4 +1,5 @@
 import ./beads
+import ./necklace { Hook }
 import ./twirl { Twirl }
 import ./vector { Vector }
 
@@ -60,4 +61,43 @@ test "a ringer doesn't count until it has settled" {
   }
 
   expect points(catch_of(necklace)) == 100
+}
+
+// Hooks bead 3 of `lower` to bead 20 of `upper`, which is at position `onto`. The two beads are
+// put together, and `lower` settles there without falling.
+fn hooked(take lower: Necklace, upper: Necklace, onto: Size = 0) -> Necklace {
+  lower.set_hook(Hook { onto, their_bead: 20, own_bead: 3, slack: 0.0 })
+  lower.nudge(3, upper.cord.points[20] - lower.cord.points[3])
+  while not lower.is_still() { lower.watch(0.1) }
+  lower
+}
+
+fn on_pavement() -> Necklace { at_rest(1.0, post + Vector { y: 200.0 }) }
+
+fn scores(necklaces: [Necklace]) -> List<Int> { judge(necklaces).map(points) }
+
+test "a link that's pulled apart stops scoring, and so does all that hangs below it" {
+  direction = each(Vector { x: 1.0 }, Vector { y: 1.0 }, Vector { z: -1.0 })
+  ringer = at_rest(1.0, post)
+  var link = hooked(on_pavement(), ringer)
+  below = hooked(on_pavement(), link, onto: 1)
+  link.nudge(3, direction * 6.9)
+  expect scores([ringer, link, below]) == [100, 50, 100]
+  link.nudge(3, direction * 0.2)
+  expect scores([ringer, link, below]) == [100, 0, 0]
+}
+
+test "a link doesn't count until it has settled on its hook" {
+  ringer = at_rest(1.0, post)
+  var link = hooked(on_pavement(), ringer)
+  expect scores([ringer, link]) == [100, 50]
+  link.set_hook(link.hook)
+  expect scores([ringer, link]) == [100, 0]
+}
+
+test "a link scores nothing for hanging from a miss, a later necklace or itself" {
+  (ringer, miss) = (at_rest(1.0, post), on_pavement())
+  expect scores([miss, hooked(miss, miss)]) == [0, 0]
+  expect scores([hooked(miss, ringer, onto: 1), ringer]) == [0, 100]
+  expect scores([hooked(miss, miss)]) == [0]
 }
