@@ -47,8 +47,14 @@ pub fn is_ringer(necklace: Necklace, railing: Railing) -> Bool {
 }
 
 pub fn is_draped(necklace: Necklace, railing: Railing) -> Bool {
+  claim result
+    == (necklace.settled is some(rest)
+      and ironwork.lies_over(rest, railing)
+      and ironwork.lies_over(necklace.cord.points, railing))
+
+  // A loop that has left the rail is never a drape, wherever it's lying now.
   claim if result {
-    necklace.settled is not none and ironwork.straddles(necklace.cord.points)
+    ironwork.may_pass_through(necklace.cord.points, railing.space_above())
   }
 
   settled = necklace.settled else return false

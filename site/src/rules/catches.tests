@@ -101,3 +101,40 @@ test "a link scores nothing for hanging from a miss, a later necklace or itself"
   expect scores([hooked(miss, ringer, onto: 1), ringer]) == [0, 100]
   expect scores([hooked(miss, miss)]) == [0]
 }
+
+// Carries the whole necklace this far, without giving it time to settle again. A nudge takes a
+// bead's two neighbors half as far, so each bead goes twice its own nudge.
+fn carried(take necklace: Necklace, by: Vector) -> Necklace {
+  for bead in 0..beads.bead_count { necklace.nudge(bead, by / 2.0) }
+  necklace
+}
+
+test "a drape that leaves its rail stops scoring, even with beads on both sides of the railings" {
+  drape = at_rest(1.0, post + Vector { x: 50.0 })
+  expect scores([carried(drape, Vector { x: 10.0 })]) == [25]
+  for way in [Vector { y: 20.0 }, Vector { y: -60.0 }, Vector { x: 180.0 }, Vector { x: -280.0 }] {
+    moved = carried(drape, way)
+    expect moved.cord.points.any(point => point.z < 0.0)
+    expect moved.cord.points.any(point => point.z > 0.0)
+    expect scores([moved]) == [0]
+  }
+}
+
+test "a necklace that's passing over a rail isn't a drape, if it came to rest somewhere else" {
+  drape = at_rest(1.0, post + Vector { x: 50.0 })
+  next_door = street.balconies[1].railing
+  way = Vector { x: next_door.left - railing.left, y: next_door.rail - railing.rail }
+  moved = carried(drape, way)
+  expect ironwork.lies_over(moved.cord.points, next_door)
+  expect scores([moved]) == [0]
+}
+
+test "a ringer that leaves its post is only a drape, even round the next post, until it settles" {
+  ringer = at_rest(1.0, post)
+  expect scores([carried(ringer, Vector { x: 50.0 })]) == [25]
+  expect scores([carried(ringer, Vector { y: -60.0 })]) == [0]
+  var moved = carried(ringer, Vector { x: 100.0 })
+  expect scores([moved]) == [25]
+  for _ in 0..2 { moved.watch(0.3) }
+  expect scores([moved]) == [100]
+}

@@ -82,7 +82,8 @@ spec fn reaches(points: [Vector], post: Post) -> Bool {
 
 // Whether the loop passes over the rail, and no higher than the posts that stand on it.
 pub fn lies_over(points: [Vector], railing: Railing) -> Bool {
-  claim if result { straddles(points) }
+  claim if result { may_pass_through(points, railing.space_above()) }
+  claim if must_pass_through(points, railing.space_above()) { result }
 
   for i in 0..points.size {
     crossing = crossing_after(points, i) else continue
@@ -92,3 +93,38 @@ pub fn lies_over(points: [Vector], railing: Railing) -> Bool {
 
   false
 }
+
+// The claims are in terms of the beads themselves, and share nothing with `crossing_after`. This is
+// a rectangle in the ironwork's plane.
+pub spec data Gap { left: F64, right: F64, top: F64, bottom: F64 }
+
+pub spec fn Railing.space_above(self) -> Gap {
+  Gap { left: @left, right: @right, top: @rail - 44.0, bottom: @rail }
+}
+
+// There are two neighbors on the string, one in front of the ironwork and one behind it, that
+// aren't both to the left of the gap, or both to its right, or both above it, or both below it.
+pub spec fn may_pass_through(points: [Vector], gap: Gap) -> Bool {
+  any i in 0..points.size {
+    (a, b) = (points[i], points[(i + 1) % points.size])
+    are_on_opposite_sides(a, b)
+      and (a.x >= gap.left or b.x >= gap.left)
+      and (a.x <= gap.right or b.x <= gap.right)
+      and (a.y > gap.top or b.y > gap.top)
+      and (a.y < gap.bottom or b.y < gap.bottom)
+  }
+}
+
+// There are two such neighbors that are both in line with the gap.
+pub spec fn must_pass_through(points: [Vector], gap: Gap) -> Bool {
+  any i in 0..points.size {
+    (a, b) = (points[i], points[(i + 1) % points.size])
+    are_on_opposite_sides(a, b) and gap.frames(a) and gap.frames(b)
+  }
+}
+
+spec fn Gap.frames(self, point: Vector) -> Bool {
+  @left <= point.x <= @right and @top < point.y < @bottom
+}
+
+spec fn are_on_opposite_sides(a: Vector, b: Vector) -> Bool { a.z < 0.0 <= b.z or b.z < 0.0 <= a.z }
