@@ -138,3 +138,28 @@ test "a ringer that leaves its post is only a drape, even round the next post, u
   for _ in 0..2 { moved.watch(0.3) }
   expect scores([moved]) == [100]
 }
+
+// Whether the loop winds round a post when it's seen from above, and isn't lying below the rail.
+pub fn winds_round_a_post(necklace: Necklace, fence: Railing) -> Bool {
+  loop_points = necklace.cord.points
+  loop_points.any(point => point.y < fence.rail) and fence.posts.any(x => {
+    (ironwork.turns_round_post(loop_points, x: x) else panic("it runs through a post")) != 0
+  })
+}
+
+test "a real throw that has settled is a ringer just when it winds round a post" {
+  var ringers = 0, drapes = 0
+  for tenths in 0..17 {
+    for aside in -36..=36 by 4 {
+      for down in [-60.0, 0.0, 30.0] {
+        necklace = at_rest(F64(tenths) / 10.0, post + Vector { x: F64(aside), y: down })
+        kind = catch_of(necklace)?.kind
+        expect (kind == :ringer) == winds_round_a_post(necklace, railing)
+        if kind == :ringer { ringers += 1 }
+        if kind == :drape { drapes += 1 }
+      }
+    }
+  }
+
+  expect ringers > 200 and drapes > 200
+}

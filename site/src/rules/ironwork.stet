@@ -43,23 +43,24 @@ fn between(from: F64, to: F64, share: F64) -> F64 {
 
 // A loop encloses a post if it passes it on both sides, between its foot and its tip, going in on
 // one side and coming out on the other. String that goes in and comes straight back cancels out, so
-// a loop that's only folded round a post doesn't enclose it.
+// a loop that's only folded round a post doesn't enclose it, even if it comes back over the tip.
 pub fn encloses(points: [Vector], post: Post) -> Bool {
   claim if result { surrounds(points, post) }
 
-  var on_left = 0, on_right = 0
+  var on_left = 0, on_right = 0, high_on_left = 0
   for i in 0..points.size {
     invariant on_left == 0 or points.any(point => point.x < post.x)
     invariant on_right == 0 or points.any(point => point.x > post.x)
     invariant on_left == 0 or (straddles(points) and reaches(points, post))
 
     crossing = crossing_after(points, i) else continue
+    if crossing.y <= post.tip and crossing.x < post.x { high_on_left += crossing.turn }
     if not post.tip < crossing.y < post.foot { continue }
     if crossing.x < post.x { on_left += crossing.turn }
     if crossing.x > post.x { on_right += crossing.turn }
   }
 
-  on_left != 0 and on_left == -on_right
+  on_left != 0 and on_left == -on_right and on_left != -high_on_left
 }
 
 // What anyone would ask of a ringer, without knowing how it's judged: there are beads to the left

@@ -58,10 +58,10 @@ test "an empty loop holds nothing" { expect not encloses([], post) and not lies_
 
 // How many times someone who stands at the post turns round, as they follow the string with their
 // eyes. It's none if the string runs through the post.
-fn turns_round_post(points: [Vector]) -> Int? {
+pub fn turns_round_post(points: [Vector], x: F64 = 0.0) -> Int? {
   var angle = 0.0
-  for i, from in points {
-    to = points[(i + 1) % points.size]
+  for i, point in points {
+    (from, to) = (point - Vector { x }, points[(i + 1) % points.size] - Vector { x })
     step = (from.x * to.z - from.z * to.x).atan2(from.x * to.x + from.z * to.z)
     if step.abs() > pi - 1e-9 { return none }
     angle += step
@@ -75,4 +75,57 @@ test "a level loop encloses the post just when it winds round it" (corners: List
   points = level(40.0, corners.map(((x, z)) => (2 * Int(x) + 1, 2 * Int(z) + 1)))
   turns = turns_round_post(points) else return
   expect encloses(points, post) == (turns != 0)
+}
+
+// The level loop through these corners, with its parts in front of the rail and behind it bent down
+// by `front` and `back` for each unit that they stand out. Seen from above, nothing has changed.
+fn hung_over_rail(corners: [(Int, Int)], front: F64, back: F64) -> List<Vector> {
+  flat = level(40.0, corners)
+  var points = List<Vector>()
+  for i, from in flat {
+    way = flat[(i + 1) % flat.size] - from
+    for step in 0..64 {
+      point = from + way * (F64(step) / 64.0)
+      drop = front * max(0.0, point.z - 8.0) + back * max(0.0, -point.z - 8.0)
+      points.push(point + Vector { y: drop })
+    }
+  }
+
+  points
+}
+
+test "a loop that hangs down over the rail encloses the post just when it winds round it" (
+  corners: List<(i8, i8)>,
+  front: u8,
+  back: u8,
+) {
+  odd = corners.map(((x, z)) => (2 * Int(x) + 1, 2 * Int(z) + 1))
+  points = hung_over_rail(odd, F64(front), F64(back))
+  turns = turns_round_post(level(40.0, odd)) else return
+  expect encloses(points, post) == (turns != 0)
+}
+
+// The ironwork is solid, so the string can only change sides above the rail: either beside the
+// post, or higher than its tip.
+test "no loop encloses the post without winding round it, however its string rises and falls" {
+  spots = [(-20, -10), (-20, 10), (20, -10), (20, 10)]
+  places = level(40.0, spots) + level(0.0, spots)
+  var enclosing = 0
+  for choice in 0..places.size.pow(6) {
+    points = List.filled_by(6, i => places[choice / places.size.pow(i) % places.size])
+    turns = turns_round_post(points) else continue
+    if encloses(points, post) {
+      expect turns != 0
+      enclosing += 1
+    }
+  }
+
+  expect enclosing > 1000
+}
+
+test "a horseshoe doesn't enclose the post when its inner string passes over the tip" {
+  outside = level(40.0, [(-20, 20), (-20, -20), (20, -20), (20, 20)])
+  inside = level(0.0, [(10, 20), (10, -10), (-10, -10), (-10, 20)])
+  expect turns_round_post(outside + inside) == 0
+  expect not encloses(outside + inside, post)
 }

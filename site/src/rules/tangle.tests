@@ -147,6 +147,15 @@ fn expect_rest_after(tosses: [Toss]) {
   }
 
   expect settle(edit necklaces) < 10.0
+  judged = kinds(necklaces)
+  for i, necklace in necklaces {
+    // The weight of a chain doesn't fool the test for a ringer, or pull a hook apart.
+    expect catches.is_ringer(necklace, railing) == catches.winds_round_a_post(necklace, railing)
+    if necklace.hook is some(hook) and judged[hook.onto] is not none {
+      expect judged[i] is not none
+    }
+  }
+
   for necklace in necklaces {
     points = necklace.cord.points
     for i, point in points {
