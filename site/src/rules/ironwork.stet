@@ -13,7 +13,11 @@ pub data Post { x: F64, tip: F64, foot: F64 }
 // `rail` is the height of the handrail, and `posts` says how far along the street each post is.
 pub data Railing { left: F64, right: F64, rail: F64, posts: List<F64> }
 
-pub fn Railing.post_at(self, x: F64) -> Post { Post { x, tip: @rail - post_height, foot: @rail } }
+pub fn Railing.post_at(self, x: F64) -> Post {
+  claim identical(result, Post { x, tip: @rail - 44.0, foot: @rail })
+
+  Post { x, tip: @rail - post_height, foot: @rail }
+}
 
 // `turn` is 1 where the string comes out toward the street, and -1 where it goes in.
 data Crossing { x: F64, y: F64, turn: Int }
@@ -51,7 +55,8 @@ pub fn encloses(points: [Vector], post: Post) -> Bool {
   for i in 0..points.size {
     invariant on_left == 0 or points.any(point => point.x < post.x)
     invariant on_right == 0 or points.any(point => point.x > post.x)
-    invariant on_left == 0 or (straddles(points) and reaches(points, post))
+    invariant on_left == 0 or may_pass_through(points, post.space_on_left())
+    invariant on_right == 0 or may_pass_through(points, post.space_on_right())
 
     crossing = crossing_after(points, i) else continue
     if crossing.y <= post.tip and crossing.x < post.x { high_on_left += crossing.turn }
@@ -64,21 +69,13 @@ pub fn encloses(points: [Vector], post: Post) -> Bool {
 }
 
 // What anyone would ask of a ringer, without knowing how it's judged: there are beads to the left
-// and right of the post, in front of it and behind it, and the loop is neither floating over it nor
-// lying below it.
+// and right of the post, and on each side the string goes from in front of it to behind it, neither
+// floating over the tip nor lying below the foot.
 pub spec fn surrounds(points: [Vector], post: Post) -> Bool {
   points.any(point => point.x < post.x)
     and points.any(point => point.x > post.x)
-    and straddles(points)
-    and reaches(points, post)
-}
-
-pub spec fn straddles(points: [Vector]) -> Bool {
-  points.any(point => point.z >= 0.0) and points.any(point => point.z < 0.0)
-}
-
-spec fn reaches(points: [Vector], post: Post) -> Bool {
-  points.any(point => point.y > post.tip) and points.any(point => point.y < post.foot)
+    and may_pass_through(points, post.space_on_left())
+    and may_pass_through(points, post.space_on_right())
 }
 
 // Whether the loop passes over the rail, and no higher than the posts that stand on it.
@@ -101,6 +98,14 @@ pub spec data Gap { left: F64, right: F64, top: F64, bottom: F64 }
 
 pub spec fn Railing.space_above(self) -> Gap {
   Gap { left: @left, right: @right, top: @rail - 44.0, bottom: @rail }
+}
+
+spec fn Post.space_on_left(self) -> Gap {
+  Gap { left: -F64.infinity(), right: @x, top: @tip, bottom: @foot }
+}
+
+spec fn Post.space_on_right(self) -> Gap {
+  Gap { left: @x, right: F64.infinity(), top: @tip, bottom: @foot }
 }
 
 // There are two neighbors on the string, one in front of the ironwork and one behind it, that
