@@ -24,7 +24,11 @@ pub fn Kind.chain_size(self) -> Int {
   if self is :link(above) { above + 1 } else { 1 }
 }
 
-pub fn points(held: Catch?) -> Int { held?.kind.points() else 0 }
+pub fn points(held: Catch?) -> Int {
+  claim result == price_of(held)
+
+  held?.kind.points() else 0
+}
 
 // A catch counts if the necklace held it when it came to rest, and is holding it still.
 pub fn is_ringer(necklace: Necklace, railing: Railing) -> Bool {
@@ -66,10 +70,15 @@ pub fn judge(necklaces: [Necklace]) -> List<Catch?> {
   claim result.size == necklaces.size
   claim every i in 0..necklaces.size { is_fair(result[i], necklaces[i], necklaces, result[..i]) }
 
+  // Nothing scores while it's still on its way down, or for a balcony or a chain that isn't there.
+  claim every i, held in result { held is none or necklaces[i].settled is not none }
+  claim every i, held in result { is_possible(held, i) }
+
   var judged = List<Catch?>()
   for i, necklace in necklaces {
     invariant judged.size == i
     invariant every j in 0..i { is_fair(judged[j], necklaces[j], necklaces, judged[..j]) }
+    invariant every j, held in judged { is_possible(held, j) }
 
     judged.push(best_catch(necklace, necklaces, judged))
   }
@@ -80,6 +89,7 @@ pub fn judge(necklaces: [Necklace]) -> List<Catch?> {
 // `earlier` has the catches of the necklaces that were thrown before this one.
 fn best_catch(necklace: Necklace, necklaces: [Necklace], earlier: [Catch?]) -> Catch? {
   claim is_fair(result, necklace, necklaces, earlier)
+  claim if every i, held in earlier { is_possible(held, i) } { is_possible(result, earlier.size) }
 
   on_iron = ironwork_catch(necklace)
   anchor = anchor_of(necklace, necklaces, earlier) else return on_iron
@@ -125,7 +135,23 @@ spec fn anchor_for(necklace: Necklace, necklaces: [Necklace], earlier: [Catch?])
   }
 }
 
-// The necklace really holds the catch that it was given, and holds none that's worth more.
+// The table in README.md.
+pub spec fn price_of(given: Catch?) -> Int {
+  held = given else return 0
+  match held.kind {
+    :drape => 25
+    :ringer => 100
+    :link(above) => 50 * above
+  }
+}
+
+// How many necklaces would be above one that hung from this catch.
+spec fn above_next(anchor: Catch) -> Int {
+  if anchor.kind is :link(above) { above + 1 } else { 1 }
+}
+
+// The necklace really holds the catch that it was given, and holds none that's worth more. In a tie
+// the ringer wins.
 pub spec fn is_fair(
   given: Catch?,
   necklace: Necklace,
@@ -137,7 +163,8 @@ pub spec fn is_fair(
     match held.kind {
       :ringer => is_ringer(necklace, street.balconies[held.balcony].railing)
       :drape => is_draped(necklace, street.balconies[held.balcony].railing)
-      :link(above) => anchor?.kind.chain_size() == above and anchor?.balcony == held.balcony
+      :link(above) =>
+        anchor is some(upper) and above == above_next(upper) and held.balcony == upper.balcony
     }
   } else {
     true
@@ -146,7 +173,15 @@ pub spec fn is_fair(
   rings = street.balconies.any(balcony => is_ringer(necklace, balcony.railing))
   drapes = street.balconies.any(balcony => is_draped(necklace, balcony.railing))
   is_held
-    and (if rings { points(given) >= 100 })
-    and (if drapes { points(given) >= 25 })
-    and (if anchor is some(above) { points(given) >= 50 * above.kind.chain_size() })
+    and (if rings { given?.kind == :ringer or price_of(given) > 100 })
+    and (if drapes { price_of(given) >= 25 })
+    and (if anchor is some(upper) { price_of(given) >= 50 * above_next(upper) })
+}
+
+// The catch is on one of the street's balconies, and isn't paid for more necklaces above it than
+// the `thrown_before` that there are.
+pub spec fn is_possible(given: Catch?, thrown_before: Int) -> Bool {
+  held = given else return true
+  0 <= held.balcony < street.balconies.size
+    and (if held.kind is :link(above) { 1 <= above <= thrown_before })
 }

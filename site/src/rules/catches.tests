@@ -163,3 +163,19 @@ test "a real throw that has settled is a ringer just when it winds round a post"
 
   expect ringers > 200 and drapes > 200
 }
+
+test "a ringer that's also a link scores once, for whichever pays more, and the ringer wins a tie" {
+  (above, kind) = each((1, Kind.ringer), (2, Kind.ringer), (3, Kind.link(3)))
+  var ringer = at_rest(1.0, post)
+  var chain: List<Necklace> = [ringer]
+  for i in 1..above { chain.push(hooked(on_pavement(), chain[i - 1], onto: i - 1)) }
+
+  // The chain's tail is brought to a second ringer, which stays round its post.
+  tail = above - 1
+  ringer.set_hook(Hook { onto: tail, their_bead: 10, own_bead: 3, slack: 0.0 })
+  ringer.watch(0.3)
+  chain[tail].nudge(10, ringer.cord.points[3] - chain[tail].cord.points[10])
+  chain.push(ringer)
+  expect is_ringer(ringer, railing) and anchor_of(ringer, chain, judge(chain[..above])) is not none
+  expect judge(chain)[above] == Catch { kind, balcony: 0 }
+}

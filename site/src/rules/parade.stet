@@ -129,7 +129,12 @@ fn Parade.has_nothing_to_wait_for(self) -> Bool {
 
 pub fn Parade.is_over(self) -> Bool { @float_x >= finish and @has_nothing_to_wait_for() }
 
-pub fn Parade.catches(self) -> List<Catch?> { catches.judge(@thrown) }
+pub fn Parade.catches(self) -> List<Catch?> {
+  claim result.size == @thrown.size
+  claim every i, held in result { catches.is_fair(held, @thrown[i], @thrown, result[..i]) }
+
+  catches.judge(@thrown)
+}
 
 // The tails that are safe to throw at. A drape's isn't, since it can't bear the weight.
 pub fn Parade.safe_tails(self) -> List<Vector> {

@@ -7,8 +7,10 @@ pub data Tally { score: Int, ringers: Int, links: Int, drapes: Int, longest_chai
 // `judged` has one entry for each necklace.
 pub fn tally_of(judged: [Catch?]) -> Tally {
   // Each necklace is counted once, for what its one catch is worth.
-  claim result.score == judged.sum(catches.points)
+  claim result.score == judged.sum(catches.price_of)
   claim result.ringers + result.links + result.drapes == judged.count(held => held is not none)
+  claim result.ringers == judged.count(held => held?.kind == :ringer)
+  claim result.drapes == judged.count(held => held?.kind == :drape)
 
   var tally = Tally { score: 0, ringers: 0, links: 0, drapes: 0, longest_chain: 0 }
   for entry in judged {
@@ -28,6 +30,8 @@ pub fn tally_of(judged: [Catch?]) -> Tally {
 }
 
 pub fn tally_on(balcony: Int, judged: [Catch?]) -> Tally {
+  claim result.score == judged.filter(held => held?.balcony == balcony).sum(catches.price_of)
+
   tally_of(judged.filter(held => held?.balcony == balcony))
 }
 
