@@ -41,9 +41,17 @@ pub fn decorated(judged: [Catch?]) -> List<Int> {
     result.has(balcony) == judged.any(held => held?.balcony == balcony)
   }
 
+  claim are_along_street(result)
+
   List
     .filled_by(street.balconies.size, balcony => Int(balcony))
     .filter(balcony => judged.any(held => held?.balcony == balcony))
+}
+
+// Each is one of the street's balconies, and comes later in the street than the one before.
+pub spec fn are_along_street(balconies: [Int]) -> Bool {
+  balconies.all(balcony => 0 <= balcony < street.balconies.size)
+    and every i in 1..balconies.size { balconies[i - 1] < balconies[i] }
 }
 
 pub table title_for(score: Int) -> Str {

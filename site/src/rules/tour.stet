@@ -12,6 +12,7 @@ pub type Tour {
   destination: F64,
 }
   claim @at < @stops.size or (@stops.is_empty() and @at == 0)
+  claim tally.are_along_street(@stops)
 
 // It begins at the last stop, with the view gliding there from `x`.
 pub fn Tour.new(judged: [Catch?], x: F64) -> Tour {
@@ -21,6 +22,7 @@ pub fn Tour.new(judged: [Catch?], x: F64) -> Tour {
   }
 
   claim result.stops.is_empty() or result.at == result.stops.size - 1
+  claim result.is_heading_for_stop()
 
   stops = tally.decorated(judged)
   last = stops.last() else return Tour { stops, at: 0, x, destination: x }
@@ -29,12 +31,22 @@ pub fn Tour.new(judged: [Catch?], x: F64) -> Tour {
 
 pub fn Tour.balcony(self) -> Int? { @stops.get(@at) }
 
-pub fn Tour.can_go_back(self) -> Bool { @at > 0 }
-pub fn Tour.can_go_on(self) -> Bool { @at + 1 < @stops.size }
+pub fn Tour.can_go_back(self) -> Bool {
+  claim result == (@balcony() is some(here) and @stops.any(stop => stop < here))
+
+  @at > 0
+}
+
+pub fn Tour.can_go_on(self) -> Bool {
+  claim result == (@balcony() is some(here) and @stops.any(stop => stop > here))
+
+  @at + 1 < @stops.size
+}
 
 pub fn Tour.go_back(edit self) {
   // No stop is ever skipped.
   claim @at == max(old @at - 1, 0) and @stops == old @stops
+  claim @is_heading_for_stop()
 
   if @can_go_back() { @at -= 1 }
   @head_for_stop()
@@ -43,14 +55,29 @@ pub fn Tour.go_back(edit self) {
 pub fn Tour.go_on(edit self) {
   claim @at == (if old @at + 1 < @stops.size { old @at + 1 } else { old @at })
     and @stops == old @stops
+  claim @is_heading_for_stop()
 
   if @can_go_on() { @at += 1 }
   @head_for_stop()
 }
 
 pub fn Tour.go_to(edit self, balcony: Int) {
+  claim @stops == old @stops
+  claim if @stops.has(balcony) {
+    @balcony() == balcony and @is_heading_for_stop()
+  } else {
+    identical(self, old self)
+  }
+
   @at = @stops.find(balcony) else return
   @head_for_stop()
+}
+
+// The view is on its way to the middle of the balcony that the caption names.
+spec fn Tour.is_heading_for_stop(self) -> Bool {
+  balcony = @balcony() else return true
+  railing = street.balconies[balcony].railing
+  identical(@destination, (railing.left + railing.right) / 2.0)
 }
 
 fn Tour.head_for_stop(edit self) {
@@ -59,6 +86,8 @@ fn Tour.head_for_stop(edit self) {
 
 // Moves the view at once, as a drag does.
 pub fn Tour.drag(edit self, distance: F64) {
+  claim @stops == old @stops
+
   @x = within_street(@x + distance)
   @destination = @x
   @choose_nearest()
@@ -66,6 +95,8 @@ pub fn Tour.drag(edit self, distance: F64) {
 
 // Sends the view gliding further, as a wheel or a flick does.
 pub fn Tour.scroll(edit self, distance: F64) {
+  claim @stops == old @stops
+
   @destination = within_street(@destination + distance)
   @choose_nearest()
 }
@@ -80,6 +111,8 @@ fn Tour.choose_nearest(edit self) {
 fn Tour.distance_to(self, balcony: Int) -> F64 { (middle_of(balcony) - @destination).abs() }
 
 pub fn Tour.glide(edit self, seconds: F64) {
+  claim identical(self, Tour { ..old self, x: @x })
+
   @x += (@destination - @x) * (1.0 - (-6.0 * seconds).exp())
 }
 

@@ -1,3 +1,5 @@
+import ./camera { Camera, Viewport }
+
 // Balconies 3 and 4 are the two floors of one house.
 fn tour_of(balconies: [Int]) -> Tour {
   Tour(balconies.map(balcony => some(Catch { kind: :drape, balcony })), 5000.0)
@@ -35,4 +37,33 @@ test "a bare street has no stops, but can still be scrolled" {
   tour.go_to(3)
   tour.drag(-100.0)
   expect (tour.balcony(), tour.x) == (none, 4900.0)
+}
+
+test "with every balcony decorated, stepping back brings each one into the smallest window" {
+  everything = List.filled_by(street.balconies.size, balcony => Int(balcony))
+  var tour = tour_of(everything)
+  for balcony in reverse everything {
+    tour.glide(2.0)
+    phone = Camera(Viewport { width: 320.0, height: 640.0 }, tour.x, 0.5)
+    railing = street.balconies[balcony].railing
+    expect tour.balcony() == balcony and tour.can_go_back() == (balcony > 0)
+    expect phone.left < railing.left and railing.right < phone.right()
+    tour.go_back()
+  }
+}
+
+test "scrolling back along the street stops at every house that has a decorated balcony" (
+  picks: List<u8>,
+) {
+  chosen = picks.map(pick => Int(pick) % street.balconies.size)
+  var tour = tour_of(chosen), seen = Set<Int>()
+  tour.scroll(9000.0)
+  for _ in 0..100 {
+    if tour.balcony() is some(balcony) { seen.add(street.balconies[balcony].house) }
+    tour.scroll(-50.0)
+  }
+
+  for house in 0..street.houses.size {
+    expect seen.has(house) == chosen.any(balcony => street.balconies[balcony].house == house)
+  }
 }
