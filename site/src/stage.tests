@@ -1,5 +1,9 @@
-import test_tabs { css, wait }
-import ./rides { start_ride }
+import test_tabs { TestColor, css, wait }
+import ./rides { Ride, start_ride }
+import ./rules/beads { Color }
+import ./rules/necklace { Necklace }
+import ./rules/parade { Parade }
+import ./rules/vector { Vector }
 
 with test_tabs
 
@@ -41,4 +45,97 @@ test "the necklace in the hand is drawn with its beads in their order" {
   reds = List.filled_by(7, i => tab.color_at(css("canvas"), 337.0, 585.0 + 7.0 * F64(i)).r)
   (purple, green, gold, pearl) = (179, 37, 255, 246)
   expect reds == [green, green, gold, gold, pearl, purple, purple]
+}
+
+// A ride on the page, and the same ride played by the rules alone, which says where the beads are.
+data Twins { ride: Ride, parade: Parade }
+
+fn Twins.pass(edit self, frames: Int) {
+  @ride.pass(F64(frames) / 10.0)
+  for _ in 0..frames { @parade.advance(0.1) }
+}
+
+// Where a point of the street is in the window.
+fn Twins.pixel_of(self, point: Vector) -> (F64, F64) {
+  (point.x - @parade.float_x + 300.0, point.y + 0.4 * point.z)
+}
+
+fn Twins.throw_at(edit self, aim: Vector) {
+  @ride.tab.key_down("space")
+  @parade.start_twirling()
+  @pass(10)
+  (x, y) = @pixel_of(aim)
+  @ride.tab.point_at(css("canvas"), x, y)
+  @ride.tab.key_up("space")
+  @parade.release(aim)
+}
+
+// This takes away the sight and the sparkles, which could cover a bead.
+fn Twins.pause(self) {
+  @ride.tab.press("p")
+  wait(200ms)
+}
+
+// The beads that no other bead overlaps in the picture. The medallion is the largest.
+fn Twins.clear_beads(self, necklace: Necklace) -> List<Int> {
+  pixels = necklace.cord.points.map(point => @pixel_of(point))
+  all = List.filled_by(pixels.size, i => Int(i))
+  all.filter(i => all.all(other => {
+    apart = (pixels[i].0 - pixels[other].0).hypot(pixels[i].1 - pixels[other].1)
+    other == i or apart > (if necklace.beads[other].is_medallion { 9.0 } else { 5.8 })
+  }))
+}
+
+table paint_of(color: Color) -> (Int, Int, Int) {
+  :purple => (179, 102, 255)
+  :green  => (37, 224, 138)
+  :gold   => (255, 210, 63)
+  :pearl  => (246, 240, 255)
+  :ruby   => (255, 64, 96)
+  :aqua   => (63, 220, 245)
+  :pink   => (255, 133, 200)
+}
+
+// A pixel may take a little from a bead's rim or highlight. Any two paints are over 100 apart.
+fn color_of(pixel: TestColor) -> Color? {
+  Color.all.first_where(color => {
+    (r, g, b) = paint_of(color)
+    (r - Int(pixel.r)).abs() + (g - Int(pixel.g)).abs() + (b - Int(pixel.b)).abs() < 40
+  })
+}
+
+fn Twins.expect_drawn(self, necklace: Necklace, places: [Int]) {
+  for i in places {
+    (x, y) = @pixel_of(necklace.cord.points[i])
+    seen = @ride.tab.color_at(css("canvas"), x + 0.5, y + 0.5)
+    expect (i, color_of(seen)) == (i, some(necklace.beads[i].color))
+  }
+}
+
+test "a necklace in the air is drawn with each bead in its place, on both sides of the railings" {
+  set_time_limit(120s)
+  var twins = Twins { ride: start_ride(), parade: Parade() }
+  twins.throw_at(Vector { x: 400.0, y: 150.0 })
+  twins.pass(7)
+  twins.pause()
+  necklace = twins.parade.thrown[0]
+  clear = twins.clear_beads(necklace)
+  expect clear.count(i => necklace.cord.points[i].z < 0.0) >= 3
+  expect clear.count(i => necklace.cord.points[i].z > 0.0) >= 3
+  twins.expect_drawn(necklace, clear)
+}
+
+test "each necklace that's hanging is drawn with its own beads, in their order" {
+  set_time_limit(120s)
+  var twins = Twins { ride: start_ride(), parade: Parade() }
+  for x in [470.0, 570.0, 670.0] { twins.throw_at(Vector { x, y: 365.0 }) }
+  twins.pass(50)
+  twins.pause()
+  expect twins.ride.figures() == ["300", "33"]
+  for necklace in twins.parade.thrown {
+    // The ironwork hides the others.
+    in_front = twins.clear_beads(necklace).filter(i => necklace.cord.points[i].z > 0.0)
+    expect in_front.size >= 7
+    twins.expect_drawn(necklace, in_front)
+  }
 }

@@ -19,6 +19,13 @@ table shades_of(color: Color) -> (Str, Str) {
 pub type Side = behind | in_front
 
 pub fn draw(pen: Pen, beads: [Bead], points: [Vector], side: Side) {
+  proved require beads.size == points.size
+
+  // A bead is only ever drawn at its own point.
+  claim before draw_bead(_, drawn, at) {
+    any i in 0..beads.size { drawn == beads[i] and identical(at, points[i]) }
+  }
+
   for i, bead in beads {
     if (points[i].z < 0.0) == (side == :behind) { draw_bead(pen, bead, points[i]) }
   }

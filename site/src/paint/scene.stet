@@ -73,6 +73,12 @@ fn Scene.draw_balconies(self, pen: Pen) {
 }
 
 fn Scene.draw_thrown(self, pen: Pen, side: necklaces.Side) {
+  // What's drawn is a necklace's own beads, in their order, at its own points.
+  claim before necklaces.draw(_, beads, points, drawn_side) {
+    drawn_side == side
+      and @parade.thrown.any(own => beads == own.beads and identical(points, own.cord.points))
+  }
+
   for necklace in @parade.thrown {
     points = necklace.cord.points
     if @camera.sees(points[0].x - 110.0, points[0].x + 110.0) {
@@ -82,6 +88,10 @@ fn Scene.draw_thrown(self, pen: Pen, side: necklaces.Side) {
 }
 
 fn Scene.draw_float(self, pen: Pen) {
+  claim before necklaces.draw(_, beads, points, _) {
+    @parade.beads_in_hand() == some(beads) and identical(points, @parade.points_in_hand())
+  }
+
   shoulder = spot_of(@parade.shoulder())
   if @parade.beads_in_hand() is some(beads) {
     points = @parade.points_in_hand()
