@@ -139,3 +139,18 @@ test "each necklace that's hanging is drawn with its own beads, in their order" 
     twins.expect_drawn(necklace, in_front)
   }
 }
+
+test "a necklace that's partly out of the window is still drawn" {
+  set_time_limit(120s)
+  var twins = Twins { ride: start_ride(), parade: Parade() }
+  twins.throw_at(Vector { x: 470.0, y: 365.0 })
+  twins.pass(60)
+  necklace = twins.parade.thrown[0]
+  points = necklace.cord.points
+  while twins.pixel_of(points[0]).0 >= 0.0 { twins.pass(1) }
+  twins.pause()
+  in_view =
+    twins.clear_beads(necklace).filter(i => points[i].z > 0.0 and twins.pixel_of(points[i]).0 > 0.0)
+  expect not in_view.is_empty()
+  twins.expect_drawn(necklace, in_view)
+}

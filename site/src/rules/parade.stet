@@ -86,6 +86,7 @@ pub fn Parade.release(edit self, aim: Vector) {
   }
 
   claim identical(@thrown[..old @thrown.size], old @thrown)
+  claim never panics
 
   whirl = @twirl else return
   target = Vector { x: aim.x, y: aim.y.clamp(highest_throw, street.ground) }
@@ -104,6 +105,7 @@ pub fn Parade.retire(edit self) {
 // Time passes in ticks of one size, so that a throw lands the same way on any screen.
 pub fn Parade.advance(edit self, seconds: F64) {
   claim @thrown.size == old @thrown.size
+  claim never panics
 
   @roll(seconds)
   if edit @twirl is some(whirl) { whirl.seconds += seconds }
@@ -127,11 +129,19 @@ fn Parade.has_nothing_to_wait_for(self) -> Bool {
   not @can_twirl() and @twirl is none and @thrown.all(necklace => necklace.is_still())
 }
 
-pub fn Parade.is_over(self) -> Bool { @float_x >= finish and @has_nothing_to_wait_for() }
+pub fn Parade.is_over(self) -> Bool {
+  // The score isn't final while a necklace is in a twirl, in the air or sliding off.
+  claim if result {
+    @twirl is none and not @can_twirl() and @thrown.all(thrown => thrown.is_still())
+  }
+
+  @float_x >= finish and @has_nothing_to_wait_for()
+}
 
 pub fn Parade.catches(self) -> List<Catch?> {
   claim result.size == @thrown.size
   claim every i, held in result { catches.is_fair(held, @thrown[i], @thrown, result[..i]) }
+  claim never panics
 
   catches.judge(@thrown)
 }

@@ -54,6 +54,18 @@ test "a necklace that's whirling at the end of the street can still be thrown, a
   expect parade.is_over() and parade.thrown.size == 1
 }
 
+test "the ride isn't over until the last throw has settled and scored" {
+  var parade = Parade()
+  run(edit parade, 80)
+  parade.start_twirling()
+  run(edit parade, 5)
+  while parade.twirl?.stage() != :open { parade.advance(0.01) }
+  railing = street.balconies[13].railing
+  parade.release(Vector { x: railing.posts[1], y: railing.rail - 22.0 })
+  while not parade.is_over() { parade.advance(0.01) }
+  expect parade.catches() == [Catch { kind: :ringer, balcony: 13 }]
+}
+
 test "when the necklaces run out, the float hurries to the end" {
   var parade = Parade()
   for _ in 0..supply + 2 {

@@ -84,6 +84,17 @@ test "a ringer keeps its points while a new link swings from it" {
   expect kinds(necklaces)[2] == :link(2)
 }
 
+test "a new link sets the whole chain above it swinging" {
+  var necklaces = ringer_with_links(2)
+  launch(edit necklaces, open, last_tail(necklaces))
+  while necklaces[3].hook is none {
+    expect necklaces[..3].all(above => above.is_still())
+    tick(edit necklaces)
+  }
+
+  expect not necklaces.any(link => link.is_still())
+}
+
 test "a second ringer on a post doesn't become a link of the first" {
   var necklaces = ringer_with_links(0)
   for _ in 0..3 { throw(edit necklaces, open, post) }
