@@ -40,7 +40,7 @@ pub type Necklace {
 pub fn Necklace.new(beads: [Bead], points: [Vector], opening: F64, aim: Vector) -> Necklace {
   proved require beads.size == bead_count and points.size == bead_count
   claim result.beads == beads and identical(result.cord.points, points)
-  claim result.settled is none and result.hook is none
+  claim result.settled is none and result.hook is none and result.still_seconds == 0.0
 
   Necklace { beads, opening, cord: Cord(points), flight: Flight(points, aim), watched: points }
 }
@@ -56,10 +56,15 @@ pub fn Necklace.is_still(self) -> Bool {
   @still_seconds >= stillness_seconds
 }
 
+// Only `watch` brings a necklace any nearer to settling.
+spec fn Necklace.has_waited_as(self, before: Necklace) -> Bool {
+  identical(@still_seconds, before.still_seconds) and identical(@watched, before.watched)
+}
+
 // Moves on by one of the cord's steps.
 pub fn Necklace.step(edit self, surroundings: [Solid]) {
   claim @beads == old @beads and identical(@settled, old @settled)
-  claim @carrier() == old @carrier()
+  claim @carrier() == old @carrier() and @has_waited_as(old self)
 
   if @is_flying() { @fly(surroundings) } else { @fall(surroundings) }
 }
@@ -139,7 +144,7 @@ pub fn Necklace.tail(self) -> Place? {
 // A necklace that's caught on another, or dropped by it, has to settle all over again.
 pub fn Necklace.set_hook(edit self, hook: Hook?) {
   claim @beads == old @beads and identical(@cord, old @cord)
-  claim identical(@hook, hook) and @settled is none and not @is_still()
+  claim identical(@hook, hook) and @settled is none and @still_seconds == 0.0
 
   @hook = hook
   @settled = none
@@ -149,13 +154,14 @@ pub fn Necklace.set_hook(edit self, hook: Hook?) {
 pub fn Necklace.stir(edit self) {
   claim @beads == old @beads and identical(@cord, old @cord)
   claim identical(@hook, old @hook) and identical(@settled, old @settled)
+  claim @still_seconds == 0.0
 
   @still_seconds = 0.0
   @swinging_seconds = 0.0
 }
 
 pub fn Necklace.nudge(edit self, bead: Place, by: Vector) {
-  claim @beads == old @beads
+  claim @beads == old @beads and @has_waited_as(old self)
   claim identical(@hook, old @hook) and identical(@settled, old @settled)
 
   @cord.nudge(bead, by)
