@@ -19,15 +19,26 @@ It's written in Stet, whose pages are experimental. It has only been tried in Ch
 
 ## The rules that it keeps
 
-**A necklace always keeps the same beads in the same order.** It's proved that the necklace that's thrown is the one that was in the hand, and that nothing changes its list of beads afterward. That the simulated string holds each bead beside its neighbors, and that they're drawn in order, is only tested.
+**A necklace always keeps the same beads in the same order.**
+- Proved: the necklace that's thrown is the one that was in the hand, and each bead sets out from where it was there. Nothing changes its list of beads afterward, and its simulated string always has just one point for each bead. In the hand or thrown, a bead is only sent to be painted at its own point.
+- Only tested: that the physics keeps each point beside its neighbors and never swaps them about, and that the beads do show on the canvas, in their colors.
 
-**A ringer counts only when the settled loop really encloses a post.** It's proved that a ringer passed the test for enclosing a post both where it last came to rest and where it is now, and that this test only passes a loop with beads to the left and right of the post, in front of it and behind it, reaching below its tip and above its foot. That the test tells a loop that's round a post from one that's only folded about it is tested, against a count of how often the loop winds. Noticing that a necklace is still is only tested.
+**A ringer counts only when the settled loop really encloses a post.**
+- Proved: a ringer passed the test for enclosing one post both where it last came to rest and where it is now. That test only passes a loop with beads to the left and right of the post, whose string can pass the post on each side. That takes two neighboring beads, one in front of the post and one behind it, that aren't both on its other side, both above its tip or both below its foot.
+- Proved: a necklace only settles where it's lying, once 0.3 seconds of looks have found no bead more than 1.5 units from where that wait began.
+- Only tested: that the test passes a loop that's round a post, and refuses one that's only folded about it. It's compared with a count of how often the loop winds, on level loops, on loops that hang down over the rail, and on real throws that have settled, with and without chains. Loops that rise over the tip are checked not to pass without winding. That each look is told the right time is only tested too.
 
-**Each necklace scores once, for the best kind of catch it's still holding.** No score is stored during a ride: it's worked out afresh from where the beads are. It's proved that each necklace gets at most one catch, that it's one that was found for it, that none that was found pays more, and that the score is the sum of those catches. It's also proved that a necklace that hasn't settled scores nothing, and that a link needs an earlier necklace that's scoring itself. Finding drapes and links is only tested.
+**Each necklace scores once, for the best kind of catch it's still holding.** No score is stored during a ride: it's worked out afresh from where the beads are.
+- Proved: each necklace gets at most one catch, which it holds, and it holds none that pays more. A catch pays what the table says, and the score is the sum. A necklace that hasn't settled scores nothing, and a ride doesn't end until every necklace is still.
+- Proved: a link is held just while it has settled on its hook, the two hooked beads are less than one bead's spacing apart, and the earlier necklace that it hangs from is scoring. A chain never forks or hangs from itself.
+- Proved: a drape passed the test for lying over one rail both where it last came to rest and where it is now. That test only passes a loop with two neighboring beads, one in front of the rail and one behind it, that aren't both past one end of it, both below it or both above its posts. It always passes if two such beads are both over the rail and below the tips.
+- Only tested: just where the string crosses between two beads, when a falling loop hooks on or is dropped, and the longest chain in the results.
 
-**The tour leaves nothing out.** It's proved that it stops at just the balconies that hold a scoring necklace, and that Previous and Next never skip a stop.
+**The tour leaves nothing out.**
+- Proved: it stops at just the balconies that hold a scoring necklace, once each and in their order, and no drag or scroll loses a stop. Previous and Next move by one stop, aim the view at that balcony, and are available just while there's a stop on that side.
+- Only tested: that the view gets there, and which stop a drag or a scroll chooses.
 
-The proofs are about calls that return, and don't rule out a panic. The physics, the controls, and the figures and drawing on the page are only tested. The tests play the sounds but can't hear them.
+It's also proved that throwing, moving the parade on and judging the catches never panic. The other proofs are about calls that return, and those about painting rely on Stet's experimental model of a page. The rest of the physics and the drawing, the controls, and the page's use of these rules for its figures and buttons are only tested. The tests play the sounds but can't hear them.
 
 ## Where the brief was silent
 
