@@ -95,6 +95,8 @@ fn is_hung(necklace: Necklace) -> Bool {
 
 // A necklace carries just one other, so each chain has one tail, at its very end.
 pub fn tails(necklaces: [Necklace]) -> List<Tail> {
+  proved require are_in_chains(necklaces)
+  claim never panics
   claim every tail in result {
     tail.necklace < necklaces.size and necklaces.all(other => other.carrier() != tail.necklace)
   }
