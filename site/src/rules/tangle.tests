@@ -1,5 +1,6 @@
 import ./beads
 import ./catches { Kind }
+import ./tally { tally_of }
 import ./twirl { Twirl }
 
 const railing = street.balconies[1].railing
@@ -8,9 +9,14 @@ const bare_rail = post + Vector { x: 90.0 }
 const open = 1.0
 const twisted = 1.65
 
-fn launch(edit necklaces: List<Necklace>, seconds: F64, aim: Vector) {
+fn launch(
+  edit necklaces: List<Necklace>,
+  seconds: F64,
+  aim: Vector,
+  from: Vector = Vector { x: 700.0, y: 500.0, z: 200.0 },
+) {
   twirl = Twirl { seconds }
-  points = twirl.shape().map(bead => bead + Vector { x: 700.0, y: 500.0, z: 200.0 })
+  points = twirl.shape().map(bead => bead + from)
   necklaces.push(Necklace(beads.strand(necklaces.size), points, twirl.opening(), aim))
 }
 
@@ -48,6 +54,28 @@ test "each link of a chain is worth more than the one above it" {
   expect kinds(necklaces) == [:ringer, :link(1), :link(2), :link(3), :link(4)]
   expect catches.judge(necklaces).map(catches.points) == [100, 50, 100, 150, 200]
   expect catches.judge(necklaces).all(held => held?.balcony == 1)
+}
+
+test "a link is paid for every necklace above it, even if one of them is round a post" {
+  // The chain starts on Maison Fleurie's top floor, and its third necklace rings the post below.
+  var necklaces = List<Necklace>()
+  from = Vector { x: 3040.0, y: 505.0, z: 200.0 }
+  for (seconds, x, y, ticks) in [
+    (0.8, 3385.0, 158.0, 224),
+    (1.1, 3380.0, 258.0, 278),
+    (0.8, 3369.0, 348.0, 173),
+    (1.0, 3346.0, 426.0, 0),
+  ] {
+    launch(edit necklaces, seconds, Vector { x, y }, from: from)
+    for _ in 0..ticks { tick(edit necklaces) }
+  }
+
+  _ = settle(edit necklaces)
+  judged = catches.judge(necklaces)
+  expect necklaces.map(necklace => necklace.hook?.onto) == [none, 0, 1, 2]
+  expect judged[2]?.kind == :ringer
+  expect judged.map(catches.points) == [25, 50, 100, 150]
+  expect (tally_of(judged[..3]).longest_chain, tally_of(judged).longest_chain) == (3, 4)
 }
 
 test "a chain has one tail, until it reaches the pavement" {
