@@ -1,5 +1,6 @@
 import ./beads
 import ./necklace { Hook }
+import ./tally
 import ./twirl { Twirl }
 import ./vector { Vector }
 
@@ -178,4 +179,49 @@ test "a ringer that's also a link scores once, for whichever pays more, and the 
   chain.push(ringer)
   expect is_ringer(ringer, railing) and anchor_of(ringer, chain, judge(chain[..above])) is not none
   expect judge(chain)[above] == Catch { kind, balcony: 0 }
+}
+
+// What a necklace in a chain is holding besides its hook.
+type Hold = nothing | rail | post
+
+// Each necklace is hooked to the one before, and all the hooks meet at the tail of a ringer.
+fn chain_holding(holds: [Hold]) -> List<Necklace> {
+  (ringer, drape, miss) =
+    (at_rest(1.0, post), at_rest(1.0, post + Vector { x: 50.0 }), on_pavement())
+  ringer_tail = ringer.cord.points[tail_of(ringer)]
+  var chain = List<Necklace>()
+  for i, hold in holds {
+    var lower = match hold {
+      :post => copy ringer
+      :rail => copy drape
+      :nothing => copy miss
+    }
+
+    own_bead = tail_of(lower)
+    lower.nudge(own_bead, ringer_tail - lower.cord.points[own_bead])
+    if chain.last() is some(upper) {
+      their_bead = upper.cord.bead_nearest(ringer_tail)
+      lower.set_hook(Hook { onto: i - 1, their_bead, own_bead, slack: 0.0 })
+    }
+
+    for _ in 0..2 { lower.watch(0.3) }
+    chain.push(lower)
+  }
+
+  chain
+}
+
+fn tail_of(necklace: Necklace) -> beads.Place { necklace.tail() else panic("it has no tail") }
+
+test "a chain is as long as its hooks make it, whatever else its necklaces hold" (
+  has_ringer_on_top: Bool,
+  below: [Hold; 5],
+) {
+  holds = [if has_ringer_on_top { Hold.post } else { Hold.rail }][..] + below
+  judged = judge(chain_holding(holds))
+  for above in 1..holds.size {
+    on_post = if holds[above] == :post { 100 } else { 0 }
+    expect points(judged[above]) == max(50 * above, on_post)
+    expect tally.tally_of(judged[..above + 1]).longest_chain == above + 1
+  }
 }
