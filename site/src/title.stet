@@ -20,7 +20,7 @@ pub view Title() {
       <div><dt>"Ring a post"</dt><dd>"{Kind.ringer.points()}"</dd></div>
       <div>
         <dt>"Grow a chain"</dt>
-        <dd>"{Kind.link(1).points()}, {Kind.link(2).points()}, {Kind.link(3).points()}…"</dd>
+        <dd>"{[1, 2, 3].map(above => "{Kind.link.points(above: above)}").join(", ")}…"</dd>
       </div>
     </dl>
     <button class="gilt" autofocus on.click={game.start()}>"Start the parade"</button>

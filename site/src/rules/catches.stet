@@ -5,29 +5,24 @@ import ./ironwork { Railing }
 import ./necklace { Necklace }
 import ./street
 
-// A link hangs from a chain of this many other necklaces.
-pub type Kind = drape | link(above: Int) | ringer
+pub type Kind = drape | link | ringer
 
-// `balcony` is a position in the street's balconies. A link's is the one that its chain hangs from.
-pub data Catch { kind: Kind, balcony: Int }
+// `balcony` is a position in the street's balconies. A link's is that of the necklace it hangs
+// from. `above` is how many necklaces it hangs below. A ringer can be part way down a chain too.
+pub data Catch { kind: Kind, balcony: Int, above: Int = 0 }
 
-pub fn Kind.points(self) -> Int {
+pub fn Kind.points(self, above: Int = 0) -> Int {
   match self {
     :drape => 25
-    :link(above) => 50 * above
+    :link => 50 * above
     :ringer => 100
   }
-}
-
-// How many necklaces there are from the ironwork down to this one, counting it too.
-pub fn Kind.chain_size(self) -> Int {
-  if self is :link(above) { above + 1 } else { 1 }
 }
 
 pub fn points(held: Catch?) -> Int {
   claim result == price_of(held)
 
-  held?.kind.points() else 0
+  held.map(it => it.kind.points(above: it.above)) else 0
 }
 
 // A catch counts if the necklace held it when it came to rest, and is holding it still.
@@ -93,8 +88,9 @@ fn best_catch(necklace: Necklace, necklaces: [Necklace], earlier: [Catch?]) -> C
 
   on_iron = ironwork_catch(necklace)
   anchor = anchor_of(necklace, necklaces, earlier) else return on_iron
-  link = Catch { kind: :link(anchor.kind.chain_size()), balcony: anchor.balcony }
-  if points(link) > points(on_iron) { link } else { on_iron }
+  link = Catch { kind: :link, balcony: anchor.balcony, above: anchor.above + 1 }
+  iron = on_iron else return link
+  if points(link) > points(iron) { link } else { Catch { ..iron, above: link.above } }
 }
 
 fn ironwork_catch(necklace: Necklace) -> Catch? {
@@ -141,13 +137,8 @@ pub spec fn price_of(given: Catch?) -> Int {
   match held.kind {
     :drape => 25
     :ringer => 100
-    :link(above) => 50 * above
+    :link => 50 * held.above
   }
-}
-
-// How many necklaces would be above one that hung from this catch.
-spec fn above_next(anchor: Catch) -> Int {
-  if anchor.kind is :link(above) { above + 1 } else { 1 }
 }
 
 // The necklace really holds the catch that it was given, and holds none that's worth more. In a tie
@@ -159,12 +150,14 @@ pub spec fn is_fair(
   earlier: [Catch?],
 ) -> Bool {
   anchor = anchor_for(necklace, necklaces, earlier)
+
+  // Each hook adds one to the count, whatever kinds of catch it joins.
+  above = if anchor is some(upper) { upper.above + 1 } else { 0 }
   is_held = if given is some(held) {
-    match held.kind {
+    held.above == above and match held.kind {
       :ringer => is_ringer(necklace, street.balconies[held.balcony].railing)
       :drape => is_draped(necklace, street.balconies[held.balcony].railing)
-      :link(above) =>
-        anchor is some(upper) and above == above_next(upper) and held.balcony == upper.balcony
+      :link => anchor is some(upper) and held.balcony == upper.balcony
     }
   } else {
     true
@@ -175,7 +168,7 @@ pub spec fn is_fair(
   is_held
     and (if rings { given?.kind == :ringer or price_of(given) > 100 })
     and (if drapes { price_of(given) >= 25 })
-    and (if anchor is some(upper) { price_of(given) >= 50 * above_next(upper) })
+    and (if anchor is not none { given is not none and price_of(given) >= 50 * above })
 }
 
 // The catch is on one of the street's balconies, and isn't paid for more necklaces above it than
@@ -183,5 +176,6 @@ pub spec fn is_fair(
 pub spec fn is_possible(given: Catch?, thrown_before: Int) -> Bool {
   held = given else return true
   0 <= held.balcony < street.balconies.size
-    and (if held.kind is :link(above) { 1 <= above <= thrown_before })
+    and 0 <= held.above <= thrown_before
+    and (if held.kind == :link { held.above >= 1 })
 }

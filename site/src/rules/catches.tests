@@ -166,7 +166,7 @@ test "a real throw that has settled is a ringer just when it winds round a post"
 }
 
 test "a ringer that's also a link scores once, for whichever pays more, and the ringer wins a tie" {
-  (above, kind) = each((1, Kind.ringer), (2, Kind.ringer), (3, Kind.link(3)))
+  (above, kind) = each((1, Kind.ringer), (2, Kind.ringer), (3, Kind.link))
   var ringer = at_rest(1.0, post)
   var chain: List<Necklace> = [ringer]
   for i in 1..above { chain.push(hooked(on_pavement(), chain[i - 1], onto: i - 1)) }
@@ -178,7 +178,7 @@ test "a ringer that's also a link scores once, for whichever pays more, and the 
   chain[tail].nudge(10, ringer.cord.points[3] - chain[tail].cord.points[10])
   chain.push(ringer)
   expect is_ringer(ringer, railing) and anchor_of(ringer, chain, judge(chain[..above])) is not none
-  expect judge(chain)[above] == Catch { kind, balcony: 0 }
+  expect judge(chain)[above] == Catch { kind, balcony: 0, above }
 }
 
 // What a necklace in a chain is holding besides its hook.

@@ -27,6 +27,7 @@ pub fn news_between(before: [Outcome], after: [Outcome]) -> List<News> {
     if now == was { continue }
     points = worth(now) - worth(was)
     match (was, now) {
+      (:holding(_), :holding(_)) if points == 0 => continue
       (:holding(lost), _) if points < 0 =>
         found.push(News { necklace, event: :slipped(lost), points })
       (_, :holding(held)) => found.push(News { necklace, event: :caught(held), points })
@@ -39,7 +40,7 @@ pub fn news_between(before: [Outcome], after: [Outcome]) -> List<News> {
 }
 
 fn worth(outcome: Outcome) -> Int {
-  if outcome is :holding(held) { held.kind.points() } else { 0 }
+  if outcome is :holding(held) { catches.points(held) } else { 0 }
 }
 
 // The few words that pop up beside the necklace.
@@ -48,7 +49,7 @@ pub fn News.headline(self) -> Text {
     :caught(held) => match held.kind {
       :ringer => "Ringer! +{@points}"
       :drape => "Drape +{@points}"
-      :link(above) => "Chain of {above + 1}! +{@points}"
+      :link => "Chain of {held.above + 1}! +{@points}"
     }
     :slipped(_) => "Slipped −{-@points}"
     :missed => "Miss"
@@ -63,7 +64,7 @@ pub fn News.sentence(self) -> Text? {
       match held.kind {
         :ringer => "A ringer at {place}! Throw at its sparkling tail to start a chain."
         :drape => "Draped over the rail at {place}. For a ringer, follow a post as it passes."
-        :link(above) => "A chain of {above + 1} at {place}!"
+        :link => "A chain of {held.above + 1} at {place}!"
       }
     }
     :slipped(lost) => "A necklace slipped off at {street.balconies[lost.balcony].name}. Hang your chains from ringers."

@@ -1,6 +1,6 @@
 const ringer = Outcome.holding(Catch { kind: :ringer, balcony: 0 })
 const drape = Outcome.holding(Catch { kind: :drape, balcony: 1 })
-const link = Outcome.holding(Catch { kind: :link(3), balcony: 1 })
+const link = Outcome.holding(Catch { kind: :link, balcony: 1, above: 3 })
 
 fn headlines(before: [Outcome], after: [Outcome]) -> List<Text> {
   news_between(before, after).map(news => news.headline())
@@ -15,6 +15,11 @@ test "a catch is news once" {
 test "a necklace that slips loses its points, and one that never caught is a miss" {
   expect headlines([drape, :unsettled], [:missed, :missed]) == ["Slipped −25", "Miss"]
   expect headlines([link], [drape]) == ["Slipped −125"]
+}
+
+test "a ringer isn't news again when the chain above it lets go" {
+  in_chain = Outcome.holding(Catch { kind: :ringer, balcony: 0, above: 2 })
+  expect headlines([in_chain], [ringer]).is_empty()
 }
 
 type Fate = unsettled | missed | ringer | drape | link

@@ -150,6 +150,6 @@ pub fn Parade.catches(self) -> List<Catch?> {
 pub fn Parade.safe_tails(self) -> List<Vector> {
   judged = @catches()
   tangle.tails(@thrown)
-    .filter(tail => judged[tail.necklace]?.kind is some(:ringer | :link(_)))
+    .filter(tail => judged[tail.necklace]?.kind is some(:ringer | :link))
     .map(tail => tail.at)
 }

@@ -12,21 +12,31 @@ pub fn tally_of(judged: [Catch?]) -> Tally {
   claim result.ringers == judged.count(held => held?.kind == :ringer)
   claim result.drapes == judged.count(held => held?.kind == :drape)
 
+  // A necklace that hangs alone isn't a chain.
+  claim judged.all(held => chain_size(held) <= result.longest_chain)
+  claim result.longest_chain == 0 or judged.any(held => chain_size(held) == result.longest_chain)
+
   var tally = Tally { score: 0, ringers: 0, links: 0, drapes: 0, longest_chain: 0 }
   for entry in judged {
     held = entry else continue
-    tally.score += held.kind.points()
+    tally.score += catches.points(held)
     match held.kind {
       :ringer => tally.ringers += 1
       :drape => tally.drapes += 1
-      :link(above) => {
-        tally.links += 1
-        tally.longest_chain = max(tally.longest_chain, above + 1)
-      }
+      :link => tally.links += 1
+    }
+
+    if held.above > 0 {
+      tally.longest_chain = max(tally.longest_chain, held.above + 1)
     }
   }
 
   tally
+}
+
+// How many necklaces there are in the chain down to this one, counting it too.
+spec fn chain_size(given: Catch?) -> Int {
+  if given is some(held) and held.above > 0 { held.above + 1 } else { 0 }
 }
 
 pub fn tally_on(balcony: Int, judged: [Catch?]) -> Tally {

@@ -1,11 +1,11 @@
 const judged: List<Catch?> = [
   Catch { kind: :ringer, balcony: 4 },
   none,
-  Catch { kind: :link(1), balcony: 4 },
+  Catch { kind: :link, balcony: 4, above: 1 },
   Catch { kind: :drape, balcony: 1 },
-  Catch { kind: :link(2), balcony: 4 },
+  Catch { kind: :link, balcony: 4, above: 2 },
   Catch { kind: :ringer, balcony: 1 },
-  Catch { kind: :link(1), balcony: 1 },
+  Catch { kind: :link, balcony: 1, above: 1 },
 ]
 
 test "the street's tally is its balconies' put together" {

@@ -40,7 +40,10 @@ fn last_tail(necklaces: [Necklace]) -> Vector {
   (tails(necklaces).last() else panic("nothing is hanging")).at
 }
 
-fn kinds(necklaces: [Necklace]) -> List<Kind?> { catches.judge(necklaces).map(held => held?.kind) }
+// Each necklace's kind of catch, and how many necklaces are above it.
+fn kinds(necklaces: [Necklace]) -> List<(Kind, Int)?> {
+  catches.judge(necklaces).map(entry => entry.map(held => (held.kind, held.above)))
+}
 
 fn ringer_with_links(count: Int) -> List<Necklace> {
   var necklaces = List<Necklace>()
@@ -51,7 +54,7 @@ fn ringer_with_links(count: Int) -> List<Necklace> {
 
 test "each link of a chain is worth more than the one above it" {
   necklaces = ringer_with_links(4)
-  expect kinds(necklaces) == [:ringer, :link(1), :link(2), :link(3), :link(4)]
+  expect kinds(necklaces) == [(:ringer, 0), (:link, 1), (:link, 2), (:link, 3), (:link, 4)]
   expect catches.judge(necklaces).map(catches.points) == [100, 50, 100, 150, 200]
   expect catches.judge(necklaces).all(held => held?.balcony == 1)
 }
@@ -84,7 +87,7 @@ test "a chain has one tail, until it reaches the pavement" {
 }
 
 test "a twisted loop falls past a tail that an open one catches" {
-  for (seconds, kind) in [(open, some(Kind.link(2))), (twisted, none)] {
+  for (seconds, kind) in [(open, some((Kind.link, 2))), (twisted, none)] {
     var necklaces = ringer_with_links(1)
     throw(edit necklaces, seconds, last_tail(necklaces) + Vector { x: 18.0 })
     expect kinds(necklaces)[2] == kind
@@ -94,7 +97,7 @@ test "a twisted loop falls past a tail that an open one catches" {
 test "a link drags a drape off its rail, and both score nothing" {
   var necklaces = List<Necklace>()
   throw(edit necklaces, open, bare_rail)
-  expect kinds(necklaces) == [:drape]
+  expect kinds(necklaces) == [(:drape, 0)]
   throw(edit necklaces, open, last_tail(necklaces))
   expect kinds(necklaces) == [none, none]
   expect necklaces[1].hook is none and tails(necklaces).is_empty()
@@ -106,10 +109,10 @@ test "a ringer keeps its points while a new link swings from it" {
   launch(edit necklaces, open, last_tail(necklaces) + Vector { x: 20.0 })
   while not moving_ones(necklaces).is_empty() {
     tick(edit necklaces)
-    expect kinds(necklaces)[..2] == [:ringer, :link(1)]
+    expect kinds(necklaces)[..2] == [(:ringer, 0), (:link, 1)]
   }
 
-  expect kinds(necklaces)[2] == :link(2)
+  expect kinds(necklaces)[2] == (:link, 2)
 }
 
 test "a new link sets the whole chain above it swinging" {
@@ -126,7 +129,7 @@ test "a new link sets the whole chain above it swinging" {
 test "a second ringer on a post doesn't become a link of the first" {
   var necklaces = ringer_with_links(0)
   for _ in 0..3 { throw(edit necklaces, open, post) }
-  expect kinds(necklaces) == [:ringer, :ringer, :ringer, :ringer]
+  expect kinds(necklaces) == [(:ringer, 0), (:ringer, 0), (:ringer, 0), (:ringer, 0)]
   expect necklaces.all(necklace => necklace.hook is none)
 }
 
@@ -136,7 +139,7 @@ test "of two loops that fall on one tail together, only one catches it" {
   for _ in 0..2 { launch(edit necklaces, open, aim) }
   _ = settle(edit necklaces)
   expect necklaces.count(necklace => necklace.hook?.onto == 1) == 1
-  expect kinds(necklaces)[..3] == [:ringer, :link(1), :link(2)]
+  expect kinds(necklaces)[..3] == [(:ringer, 0), (:link, 1), (:link, 2)]
 }
 
 data Toss { hundredths: u8, x: i8, y: u8, at_tail: Bool, ticks: u8 }
@@ -215,7 +218,7 @@ test "a link's beads keep their places as it's reeled in, and so do those of the
     }
   }
 
-  expect kinds(necklaces)[3] == :link(3)
+  expect kinds(necklaces)[3] == (:link, 3)
 }
 
 test "a loop that's still dropping over a post has no tail to catch on" {
@@ -234,7 +237,7 @@ test "a chain can be made from far down the street, past a lower balcony" {
   var necklaces = List<Necklace>()
   throw(edit necklaces, open, Vector { x: far_railing.posts[0], y: far_railing.rail - 22.0 })
   for _ in 0..3 { throw(edit necklaces, open, last_tail(necklaces)) }
-  expect kinds(necklaces) == [:ringer, :link(1), :link(2), :link(3)]
+  expect kinds(necklaces) == [(:ringer, 0), (:link, 1), (:link, 2), (:link, 3)]
 }
 
 test "every link of a chain hangs open, facing the street" {

@@ -1,4 +1,5 @@
 // The sounds of a throw, and of what comes of it.
+import ../rules/catches
 import ../rules/news { Event }
 import ./speaker { Voice }
 
@@ -16,7 +17,7 @@ pub fn throw() { speaker.play(swish, 0, speaker.now(), 0.22) }
 
 pub fn announce(event: Event) {
   match event {
-    :caught(held) => run_up(held.kind.points() / 25 + 1)
+    :caught(held) => run_up(catches.points(held) / 25 + 1)
     :slipped(_) => speaker.play(sigh, 4, speaker.now(), 0.5)
     :missed => {}
   }
