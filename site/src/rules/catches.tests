@@ -49,6 +49,12 @@ test "a loop between two posts is a drape" {
   expect catch_of(at_rest(1.0, post + Vector { x: 50.0 })) == Catch { kind: :drape, balcony: 0 }
 }
 
+test "a loop that's hanging on the very end of the rail is a drape" {
+  necklace = at_rest(0.2, Vector { x: railing.right - 15.0, y: post.y })
+  expect necklace.cord.points.all(point => point.y < railing.rail + 90.0)
+  expect catch_of(necklace) == Catch { kind: :drape, balcony: 0 }
+}
+
 test "a loop that's thrown under the balcony holds nothing" {
   expect catch_of(at_rest(1.0, post + Vector { y: 200.0 })) is none
 }
