@@ -1,5 +1,6 @@
 import ./beads
 import ./necklace { Hook }
+import ./solids
 import ./tally
 import ./twirl { Twirl }
 import ./vector { Vector }
@@ -169,6 +170,31 @@ test "a real throw that has settled is a ringer just when it winds round a post"
   }
 
   expect ringers > 200 and drapes > 200
+}
+
+// Whether a bead is lying on top of the handrail, as the physics has it.
+fn rests_on_rail(necklace: Necklace) -> Bool {
+  necklace.cord.points.any(point => {
+    on_rail = Vector { x: point.x.clamp(railing.left, railing.right), y: railing.rail }
+    point.y < railing.rail and point.distance_to(on_rail) < solids.clearance + 0.5
+  })
+}
+
+test "a real throw that has settled scores just when it's resting on the rail, from end to end" {
+  set_time_limit(120s)
+  var resting = 0, fallen = 0
+  for x in [railing.left, post.x + 50.0, railing.right] {
+    for aside in -24..=24 by 2 {
+      for tenths in 0..17 {
+        necklace = at_rest(F64(tenths) / 10.0, Vector { x: x + F64(aside), y: post.y })
+        is_resting = rests_on_rail(necklace)
+        expect (x, aside, tenths, catch_of(necklace) is not none) == (x, aside, tenths, is_resting)
+        if is_resting { resting += 1 } else { fallen += 1 }
+      }
+    }
+  }
+
+  expect resting > 200 and fallen > 200
 }
 
 test "a ringer that's also a link scores once, for whichever pays more, and the ringer wins a tie" {
