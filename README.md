@@ -31,8 +31,8 @@ It's written in Stet, whose pages are experimental. It has only been tried in Ch
 **Each necklace scores once, for the best kind of catch it's still holding.** No score is stored during a ride: it's worked out afresh from where the beads are.
 - Proved: each necklace gets at most one catch, which it holds, and it holds none that pays more. A catch pays what the table says, and the score is the sum. A necklace that hasn't settled scores nothing, and a ride doesn't end until every necklace is still.
 - Proved: a link is held just while it has settled on its hook, the two hooked beads are less than one bead's spacing apart, and the earlier necklace that it hangs from is scoring. A chain never forks or hangs from itself. Every such hook counts toward a link's price and the longest chain, even where a necklace scores as a ringer.
-- Proved: a drape passed the test for lying over one rail both where it last came to rest and where it is now. That test only passes a loop with two neighboring beads, one in front of the rail and one behind it, that aren't both past one end of it, both below it or both above its posts. It always passes if two such beads are both over the rail and below the tips.
-- Only tested: just where the string crosses between two beads, and when a falling loop hooks on or is dropped.
+- Proved: a drape passed the test for lying over one rail both where it last came to rest and where it is now. That test only passes a loop with two neighboring beads, one in front of the rail and one behind it, that aren't both past one end of it, both below it or both above its posts. It always passes if two such beads are both over the rail and below the tips. The rail includes its rounded ends, which reach 7 units further.
+- Only tested: that a real throw scores just when it comes to rest on the rail, just where the string crosses between two beads, and when a falling loop hooks on or is dropped.
 
 **The tour leaves nothing out.**
 - Proved: it stops at just the balconies that hold a scoring necklace, once each and in their order, and no drag or scroll loses a stop. Previous and Next move by one stop, aim the view at that balcony, and are available just while there's a stop on that side.

@@ -3,6 +3,7 @@
 // Every railing and post stands in the plane z = 0. So both questions are answered from the places
 // where the loop passes through that plane, on its way from the street's side to the house's side
 // or back.
+import ./solids { clearance }
 import ./vector { Vector }
 
 pub const post_height = 44.0
@@ -78,14 +79,15 @@ pub spec fn surrounds(points: [Vector], post: Post) -> Bool {
     and may_pass_through(points, post.space_on_right())
 }
 
-// Whether the loop passes over the rail, and no higher than the posts that stand on it.
+// Whether the loop passes over the rail, and no higher than the posts that stand on it. The rail's
+// ends are rounded, so they can hold a loop that passes a little beyond them.
 pub fn lies_over(points: [Vector], railing: Railing) -> Bool {
   claim if result { may_pass_through(points, railing.space_above()) }
   claim if must_pass_through(points, railing.space_above()) { result }
 
   for i in 0..points.size {
     crossing = crossing_after(points, i) else continue
-    is_along = railing.left <= crossing.x <= railing.right
+    is_along = railing.left - clearance <= crossing.x <= railing.right + clearance
     if is_along and railing.rail - post_height < crossing.y < railing.rail { return true }
   }
 
@@ -97,7 +99,7 @@ pub fn lies_over(points: [Vector], railing: Railing) -> Bool {
 pub spec data Gap { left: F64, right: F64, top: F64, bottom: F64 }
 
 pub spec fn Railing.space_above(self) -> Gap {
-  Gap { left: @left, right: @right, top: @rail - 44.0, bottom: @rail }
+  Gap { left: @left - 7.0, right: @right + 7.0, top: @rail - 44.0, bottom: @rail }
 }
 
 spec fn Post.space_on_left(self) -> Gap {

@@ -32,8 +32,12 @@ test "a loop above the tip or below the rail holds nothing" {
 }
 
 test "a loop past the end of the rail, or in front of it, isn't over it" {
-  expect not lies_over(square(121, 40.0), railing)
-  expect not lies_over(square(-121, 40.0), railing)
+  // The square's near side is 20 from its middle, and the rail's rounded ends reach to 107.
+  for side in [-1, 1] {
+    expect lies_over(square(side * 127, 40.0), railing)
+    expect not lies_over(square(side * 128, 40.0), railing)
+  }
+
   expect not lies_over(level(40.0, [(-20, 5), (20, 5), (0, 30)]), railing)
 }
 
