@@ -85,6 +85,20 @@ test "a button that's still held at the end of the street doesn't jam the next r
   expect ride.figures() == ["0", "35"]
 }
 
+test "Space that's still held at the end of the street doesn't close the results" {
+  set_time_limit(120s)
+  ride = start_ride()
+  ride.tab.click("Pause")
+  ride.tab.click("Skip to the end")
+  ride.tab.key_down("space")
+  expect becomes_true(15s, () => ride.tab.is_visible("Stroll back down the street"))
+  ride.tab.key_repeat("space")
+  ride.tab.key_up("space")
+  expect ride.tab.is_visible("Just Along for the Ride")
+  ride.tab.press("space")
+  expect caption(ride)[0] == "Not a bead in sight"
+}
+
 test "the street can be saved as a picture" {
   set_time_limit(120s)
   ride = start_ride()
