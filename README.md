@@ -47,6 +47,7 @@ It's also proved that throwing, moving the parade on and judging the catches nev
 - A necklace that's set swinging by a new link keeps its catch for as long as it holds on.
 - Any number of ringers can share a post. Necklaces meet only where one hooks another, and otherwise pass through each other.
 - The loop opens and shuts faster as the street goes on. The street is the same on every ride, and the best score is kept in the browser.
+- A key that's held down acts just once, apart from the arrows and Tab.
 - Pausing, or leaving the window, ends a twirl without spending the necklace.
 
 ## The code

@@ -29,6 +29,7 @@ live commands: List<Command<Shortcut>> = match game.screen {
 var listener = shortcuts.Listener()
 
 fn key_down(event: KeyEvent) {
+  if controls.ignore_repeat(event) { return }
   match @listener.press(event, @commands) {
     some(:pause) => pause.pause()
     some(:mute) => speaker.toggle()

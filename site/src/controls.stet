@@ -38,10 +38,21 @@ pub fn cancel(event: PointerEvent) {
   if @grip == :pointer(event.id) { interrupt() }
 }
 
+// A key that's held down acts just once, or it would go on to press whatever it had opened. Only
+// the keys that move about may repeat. Returns whether this key was ignored.
+//
+// A keydown never leaves a dialog, so each dialog has to call this too.
+pub fn ignore_repeat(event: KeyEvent) -> ignorable Bool {
+  moves_about = event.key == "Tab" or event.key.starts_with("Arrow")
+  if not event.repeat or moves_about or event.ctrl or event.meta or event.alt { return false }
+  event.prevent_default()
+  true
+}
+
 pub fn key_down(event: KeyEvent) {
   if event.ctrl or event.meta or event.alt { return }
   match event.key {
-    " " => if not event.repeat and @grip is none { take_hold(:space_bar) }
+    " " => if @grip is none { take_hold(:space_bar) }
     "ArrowLeft" | "ArrowRight" | "ArrowUp" | "ArrowDown" => @arrows.add(event.key)
     else => return
   }

@@ -1,6 +1,7 @@
 // How the ride went.
 import widgets/dialog
 import ./best
+import ./controls
 import ./game
 import ./rules/street
 import ./rules/tally { decorated, title_for }
@@ -8,7 +9,7 @@ import ./rules/tally { decorated, title_for }
 pub view Results() {
   live total = game.tally
 
-  <dialog.Dialog class="panel" aria-label="The end of the street" on.close={game.start_tour()}>
+  <dialog.Dialog class="panel" aria-label="The end of the street" on.close={game.start_tour()} on.keydown={controls.ignore_repeat(event)}>
     <p class="crowned">"The street names you"</p>
     <h2>{title_for(@total.score)}</h2>
     <p class="score"><b>{@total.score.with_commas()}</b> " points"</p>
