@@ -17,6 +17,14 @@ It's written in Stet, whose pages are experimental. It has only been tried in Ch
     stet prove          # proves the claims
     stet release        # writes the site to site/dist
 
+## Questions for the owner
+
+- **Should the results ignore presses for a moment?** They open without warning, with "Ride again" just where the last balcony's chain hangs. A press that was meant for one more throw starts a new ride, and the decorated street is gone. Only the best score is ever saved, so a reload loses the street too.
+- **Should a necklace that lands on a balcony's floor count?** About 1 throw in 100 does. It stays in view, but it's a miss, and the tour doesn't stop for it.
+- **Should a drape that's barely holding on be left to fall?** A necklace that has settled is no longer moved. About 1 in 4,000 keeps its points though it would have slid off in a few more seconds.
+- **Should scrolling name both floors of a house?** Both are in view, but a drag or a scroll arrives at the top one. Previous, Next and the street map reach the lower one.
+- **Should the keyboard be able to move the tour freely?** It only goes from stop to stop, so it can't frame a picture between them, or look along a bare street.
+
 ## The rules that it keeps
 
 **A necklace always keeps the same beads in the same order.**
@@ -32,7 +40,7 @@ It's written in Stet, whose pages are experimental. It has only been tried in Ch
 - Proved: each necklace gets at most one catch, which it holds, and it holds none that pays more. A catch pays what the table says, and the score is the sum. A necklace that hasn't settled scores nothing, and a ride doesn't end until every necklace is still.
 - Proved: a link is held just while it has settled on its hook, the two hooked beads are less than one bead's spacing apart, and the earlier necklace that it hangs from is scoring. A chain never forks or hangs from itself. Every such hook counts toward a link's price and the longest chain, even where a necklace scores as a ringer.
 - Proved: a drape passed the test for lying over one rail both where it last came to rest and where it is now. That test only passes a loop with two neighboring beads, one in front of the rail and one behind it, that aren't both past one end of it, both below it or both above its posts. It always passes if two such beads are both over the rail and below the tips. The rail includes its rounded ends, which reach 7 units further.
-- Only tested: that a real throw scores just when it comes to rest on the rail, just where the string crosses between two beads, and when a falling loop hooks on or is dropped.
+- Only tested: that a real throw is caught by a rail just when it comes to rest on it, exactly where the string crosses between two beads, when a falling loop hooks on or is dropped, and that every necklace does come to rest, so that the ride ends.
 
 **The tour leaves nothing out.**
 - Proved: it stops at just the balconies that hold a scoring necklace, once each and in their order, and no drag or scroll loses a stop. Previous and Next move by one stop, aim the view at that balcony, and are available just while there's a stop on that side.
