@@ -9,7 +9,12 @@ import ./rules/tally { decorated, title_for }
 pub view Results() {
   live total = game.tally
 
-  <dialog.Dialog class="panel" aria-label="The end of the street" on.close={game.start_tour()} on.keydown={controls.ignore_repeat(event)}>
+  <dialog.Dialog
+    class="panel"
+    aria-label="The end of the street"
+    on.close={game.start_tour()}
+    on.keydown={controls.ignore_repeat(event)}
+  >
     <p class="crowned">"The street names you"</p>
     <h2>{title_for(@total.score)}</h2>
     <p class="score"><b>{@total.score.with_commas()}</b> " points"</p>
