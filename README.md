@@ -17,14 +17,6 @@ It's written in Stet, whose pages are experimental. It has only been tried in Ch
     stet prove          # proves the claims
     stet release        # writes the site to site/dist
 
-## Questions for the owner
-
-- **Should the results ignore presses for a moment?** They open without warning, with "Ride again" just where the last balcony's chain hangs. A press that was meant for one more throw starts a new ride, and the decorated street is gone. Only the best score is ever saved, so a reload loses the street too.
-- **Should a necklace that lands on a balcony's floor count?** About 1 throw in 100 does. It stays in view, but it's a miss, and the tour doesn't stop for it.
-- **Should a drape that's barely holding on be left to fall?** A necklace that has settled is no longer moved. About 1 in 4,000 keeps its points though it would have slid off in a few more seconds.
-- **Should scrolling name both floors of a house?** Both are in view, but a drag or a scroll arrives at the top one. Previous, Next and the street map reach the lower one.
-- **Should the keyboard be able to move the tour freely?** It only goes from stop to stop, so it can't frame a picture between them, or look along a bare street.
-
 ## The rules that it keeps
 
 **A necklace always keeps the same beads in the same order.**
@@ -53,8 +45,12 @@ It's also proved that throwing, moving the parade on and judging the catches nev
 - The "best" catch is the one that pays most, so a link far down a chain can beat a ringer. In a tie the ringer wins. The chain carries on below it, and decorates the ringer's balcony from there.
 - A necklace carries just one other, and a chain stops growing near the pavement. A link's weight usually drags a drape off its rail, and the drape's points go with it. Only the tails of ringers and links sparkle.
 - A necklace that's set swinging by a new link keeps its catch for as long as it holds on.
+- A necklace on a balcony's floor is a miss, and earns no stop on the tour.
+- A necklace that has settled stays put until another pulls on it, even if it's barely holding on.
 - Any number of ringers can share a post. Necklaces meet only where one hooks another, and otherwise pass through each other.
-- The loop opens and shuts faster as the street goes on. The street is the same on every ride, and the best score is kept in the browser.
+- The loop opens and shuts faster as the street goes on. The street is the same on every ride.
+- Only the best score outlasts a reload, apart from whether the sound is on. Both are kept in the browser.
+- The keyboard moves the tour from stop to stop only.
 - A key that's held down acts just once, apart from the arrows and Tab.
 - Pausing, or leaving the window, ends a twirl without spending the necklace.
 
