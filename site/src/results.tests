@@ -29,8 +29,8 @@ test "a press that was meant for one more throw doesn't wipe the ride" {
   expect ride.tab.texts(css("dialog .score")) == ["150 points"]
 
   wait(300ms)
-  button = ride.tab.bounding_box("Ride again")
-  ride.tab.point_at("Ride again", 460.0 - button.x, 535.0 - button.y)
+  panel = ride.tab.bounding_box(css("dialog"))
+  ride.tab.point_at(css("dialog"), 460.0 - panel.x, 535.0 - panel.y)
   ride.tab.pointer_down()
   wait(2s)
   ride.tab.pointer_up()
@@ -66,10 +66,110 @@ test "on a phone, the results take no tap at first" {
   ride.tab.resize(390, 800)
   skip_to_results(ride.tab)
   wait(1s)
-  ride.tab.finger_down("Ride again", 50.0, 20.0)
-  ride.tab.finger_up()
+  tap = Press.pointer(:finger, :ride_button)
+  press_down(ride.tab, tap, places_of_targets(ride.tab))
+  let_go(ride.tab, tap)
   expect shows_results(ride.tab)
   wait(1s)
   ride.tab.tap("Ride again")
   expect ride.figures() == ["0", "36"]
+}
+
+type Device = mouse | finger
+type Target = stroll_button | ride_button | outside
+type Press = key(Text) | pointer(Device, Target)
+
+// When a press begins. One that's `before` the results is held from the ride.
+type Start = before | at_once | at_last_moment
+
+// Where each target is in the window, in the order of `Target.all`.
+fn places_of_targets(tab: BrowserTab) -> List<(F64, F64)> {
+  tab.bounding_boxes(css("dialog button")).map(box => (box.x + 40.0, box.y + 20.0)) + [(4.0, 200.0)]
+}
+
+fn press_down(tab: BrowserTab, press: Press, places: [(F64, F64)]) {
+  match press {
+    :key(key) => tab.key_down(key)
+    :pointer(device, target) => {
+      surface = css(if shows_results(tab) { "dialog" } else { "canvas" })
+      box = tab.bounding_box(surface)
+      (x, y) = (places[Int(target)].0 - box.x, places[Int(target)].1 - box.y)
+      if device == :finger { return tab.finger_down(surface, x, y) }
+      tab.point_at(surface, x, y)
+      tab.pointer_down()
+    }
+  }
+}
+
+fn let_go(tab: BrowserTab, press: Press) {
+  match press {
+    :key(key) => tab.key_up(key)
+    :pointer(:mouse, _) => tab.pointer_up()
+    :pointer(:finger, _) => tab.finger_up()
+  }
+}
+
+// A held key repeats, and a later press of something else mustn't vouch for an early one.
+fn let_go_late(tab: BrowserTab, press: Press) {
+  if press is :key(key) { tab.key_repeat(key) }
+  tab.key_down("alt")
+  if press is :key(key) { tab.key_repeat(key) }
+  tab.key_up("alt")
+  if press is :pointer(:mouse, _) { tab.finger_down(css("dialog h2"), 10.0, 10.0) }
+  let_go(tab, press)
+  if press is :pointer(:mouse, _) { tab.cancel_touch() }
+}
+
+test "any press does nothing if it begins before the wait is over, and works if it begins after" {
+  set_time_limit(120s)
+  press = if each(true, false) {
+    Press.key(each("space", "enter", "escape"))
+  } else {
+    Press.pointer(each(Device.all), each(Target.all))
+  }
+
+  tab = start_ride(is_touch: true).tab
+  tab.resize(340, 600)
+  tab.set_frame_rate(4)
+  skip_to_results(tab)
+  places = places_of_targets(tab)
+  wait(2s)
+  tab.click("Ride again")
+  for start in Start.all {
+    tab.click("Pause")
+    tab.click("Skip to the end")
+    if start == :before {
+      press_down(tab, press, places)
+
+      // Enter and Escape pause the ride.
+      if tab.is_visible("Roll on") { tab.click("Roll on") }
+    }
+
+    expect becomes_true(15s, () => shows_results(tab))
+    if start == :at_once {
+      for _ in 0..3 {
+        press_down(tab, press, places)
+        let_go(tab, press)
+        expect shows_results(tab)
+      }
+
+      press_down(tab, press, places)
+    }
+
+    wait(1400ms)
+    if start == :at_last_moment { press_down(tab, press, places) }
+    expect tab.is_disabled(stroll) and tab.is_disabled("Ride again")
+    wait(100ms)
+    let_go_late(tab, press)
+    expect tab.is_focused(stroll) and tab.is_enabled("Ride again")
+
+    press_down(tab, press, places)
+    let_go(tab, press)
+    if press is not :pointer(_, :ride_button) {
+      expect shows_tour(tab)
+      tab.click("Ride again")
+    }
+
+    expect tab.texts(css(".hud dd")) == ["0", "36"]
+  }
 }
