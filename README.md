@@ -34,6 +34,9 @@ It's written in Stet, whose pages are experimental. It has only been tried in Ch
 - Proved: a drape passed the test for lying over one rail both where it last came to rest and where it is now. That test only passes a loop with two neighboring beads, one in front of the rail and one behind it, that aren't both past one end of it, both below it or both above its posts. It always passes if two such beads are both over the rail and below the tips. The rail includes its rounded ends, which reach 7 units further.
 - Only tested: that a real throw is caught by a rail just when it comes to rest on it, exactly where the string crosses between two beads, when a falling loop hooks on or is dropped, and that every necklace does come to rest, so that the ride ends.
 
+**A stray press never closes the results or starts a new ride.** When a ride ends, also by "Skip to the end", the results take no press for 1.5 seconds, and their buttons are dimmed. A press that begins before then does nothing, however late it's let go. Then "Stroll back down the street" has the focus. Results that are opened again from the tour have no wait.
+- Only tested: all of this, with Space, Enter and Escape, and with the mouse and a finger on each button and outside the panel.
+
 **The tour leaves nothing out.**
 - Proved: it stops at just the balconies that hold a scoring necklace, once each and in their order, and no drag or scroll loses a stop. Previous and Next move by one stop, aim the view at that balcony, and are available just while there's a stop on that side.
 - Only tested: that the view gets there, and which stop a drag or a scroll chooses.

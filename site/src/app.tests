@@ -124,7 +124,7 @@ test "every screen's controls fit a small phone, either way up" {
     "Stroll back down the street",
     "Ride again",
   ] {
-    expect becomes_true(15s, () => tab.is_visible(step))
+    expect becomes_true(15s, () => tab.is_visible(step) and tab.is_enabled(step))
     wait(500ms)
     for box in tab.bounding_boxes(css("button")) {
       expect box.x >= 0.0 and box.x + box.width <= F64(width)

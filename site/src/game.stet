@@ -1,6 +1,7 @@
 // The game's state, and the ways that it changes.
 import ./announcer
 import ./best
+import ./grace
 import ./rules/camera { Camera, Viewport }
 import ./rules/news
 import ./rules/parade { Parade }
@@ -81,6 +82,7 @@ fn ride(seconds: F64) {
   @parade.advance(seconds)
   if @parade.is_over() {
     best.record(@tally.score)
+    grace.begin()
     show_results()
   }
 }

@@ -93,6 +93,8 @@ test "Space that's still held at the end of the street doesn't close the results
   ride.tab.key_down("space")
   expect becomes_true(15s, () => ride.tab.is_visible("Stroll back down the street"))
   ride.tab.key_repeat("space")
+  wait(1.5s)
+  ride.tab.key_repeat("space")
   ride.tab.key_up("space")
   expect ride.tab.is_visible("Just Along for the Ride")
   ride.tab.press("space")

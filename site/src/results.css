@@ -1,5 +1,8 @@
 .panel { width: 27rem; }
 
+/* The panel only holds the focus while its buttons wait. */
+.panel:focus-visible { outline: none; }
+
 .crowned, .best {
   color: var(--faint);
   font-size: 0.85rem;

@@ -3,6 +3,7 @@ import widgets/dialog
 import ./best
 import ./controls
 import ./game
+import ./grace
 import ./rules/street
 import ./rules/tally { decorated, title_for }
 
@@ -12,7 +13,8 @@ pub view Results() {
   <dialog.Dialog
     class="panel"
     aria-label="The end of the street"
-    on.close={game.start_tour()}
+    on.mount={grace.stop_early_presses()}
+    on.close={if not grace.is_waiting { game.start_tour() }}
     on.keydown={controls.ignore_repeat(event)}
   >
     <p class="crowned">"The street names you"</p>
@@ -32,9 +34,14 @@ pub view Results() {
         <dt>"Balconies"</dt><dd>"{decorated(game.catches).size} of {street.balconies.size}"</dd>
       </div>
     </dl>
-    <button class="gilt" autofocus on.click={game.start_tour()}>
+    <button
+      class="gilt"
+      disabled={grace.is_waiting}
+      autofocus={not grace.is_waiting}
+      on.click={game.start_tour()}
+    >
       "Stroll back down the street"
     </button>
-    <button on.click={game.start()}>"Ride again"</button>
+    <button disabled={grace.is_waiting} on.click={game.start()}>"Ride again"</button>
   </dialog.Dialog>
 }

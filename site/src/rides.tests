@@ -39,10 +39,11 @@ pub fn Ride.figures(self) -> List<Text> { @tab.texts(css(".hud dd")) }
 
 pub fn Ride.advice(self) -> Text { @tab.texts(css(".advice")).join("") }
 
+// Returns once the results are ready to take a press.
 pub fn Ride.skip_to_end(self) {
   @tab.click("Pause")
   @tab.click("Skip to the end")
-  expect becomes_true(15s, () => @tab.is_visible("Stroll back down the street"))
+  expect becomes_true(15s, () => @tab.is_enabled("Stroll back down the street"))
 }
 
 // Leaves three ringers, a link and three drapes on the first balcony, a miss in the road, and a
