@@ -59,6 +59,69 @@ test "the street can be dragged or scrolled, and nothing is thrown" {
   expect ride.figures() == ["0", "36"]
 }
 
+const cornet = "The Blue Cornet"
+const cornet_top = "The Blue Cornet, top floor"
+const zelie = "Madame Zélie"
+
+// Rings Madame Zélie and The Blue Cornet, whose middles are at 2300 and 1920, and opens the tour.
+fn tour_of_cornet(rings_top_floor: Bool) -> Ride {
+  var ride = start_ride()
+  ride.roll_on(27.0)
+  if rings_top_floor { ride.throw_at(2040.0, 155.0) } else { ride.pass(1.0) }
+  ride.throw_at(1920.0, 365.0)
+  ride.roll_on(3.5)
+  ride.throw_at(2300.0, 155.0)
+  ride.skip_to_end()
+  ride.tab.click("Stroll back down the street")
+  wait(2s)
+  expect caption(ride) == [zelie, "1 ringer · 100 points"]
+  ride
+}
+
+fn names_after_scrolls(ride: Ride, distance: F64, count: Int) -> List<Text> {
+  var names = List<Text>()
+  for _ in 0..count {
+    ride.tab.scroll_by(css("canvas"), 0.0, distance)
+    names.push(caption(ride)[0])
+  }
+
+  names
+}
+
+fn drag(ride: Ride, across: F64, down: F64) {
+  ride.tab.point_at(css("canvas"), 200.0, 300.0)
+  ride.tab.pointer_down()
+  ride.tab.point_at(css("canvas"), 200.0 + across, 300.0 + down)
+  wait(500ms)
+  ride.tab.pointer_up()
+}
+
+test "scrolling or dragging past a house names each of its decorated floors" {
+  set_time_limit(120s)
+  ride = tour_of_cornet(rings_top_floor: true)
+  expect names_after_scrolls(ride, -100.0, 4) == [zelie, cornet, cornet, cornet_top]
+  expect names_after_scrolls(ride, 100.0, 3) == [cornet, cornet, zelie]
+
+  ride.tab.click("Previous balcony")
+  wait(2s)
+  expect caption(ride)[0] == cornet
+  drag(ride, 30.0, 0.0)
+  expect caption(ride)[0] == cornet_top
+  ride.tab.click("Next balcony")
+  expect caption(ride)[0] == cornet
+
+  // The view is at the very middle, so a drag that's straight down leaves the floor as it is.
+  wait(2s)
+  drag(ride, 0.0, 30.0)
+  expect caption(ride)[0] == cornet
+}
+
+test "scrolling past a house never names a floor that's bare" {
+  set_time_limit(120s)
+  ride = tour_of_cornet(rings_top_floor: false)
+  expect names_after_scrolls(ride, -100.0, 4) == [zelie, cornet, cornet, cornet]
+}
+
 test "a ride with no throws ends by itself, and its tour says that there's nothing to see" {
   set_time_limit(120s)
   ride = start_ride()

@@ -18,10 +18,7 @@ fn skip_to_results(tab: BrowserTab) {
 test "a press that was meant for one more throw doesn't wipe the ride" {
   set_time_limit(120s)
   var ride = start_ride()
-  ride.tab.resize(100, 76)  // A small window is quicker to draw.
-  ride.pass(74.0)
-  ride.tab.resize(1000, 760)
-  ride.pass(1.0)
+  ride.roll_on(75.0)
   ride.throw_at(5080.0, 365.0)
   ride.pass(1.5)
   ride.throw_at(5080.0, 445.0)

@@ -19,6 +19,14 @@ pub fn Ride.pass(edit self, seconds: F64) {
   @seconds += seconds
 }
 
+// Passes a long time in a small window, which is quicker to draw.
+pub fn Ride.roll_on(edit self, seconds: F64) {
+  @tab.resize(100, 76)
+  @pass(seconds - 0.5)
+  @tab.resize(1000, 760)
+  @pass(0.5)
+}
+
 // Where a place along the street is in the window. The float starts at 200, takes a moment to reach
 // 58 units a second, and stays 300 from the window's left edge.
 pub fn Ride.across(self, x: F64) -> F64 { x - (200.0 + 58.0 * (@seconds - 0.4)) + 300.0 }
