@@ -87,6 +87,7 @@ fn Tour.head_for_stop(edit self) {
 // Moves the view at once, as a drag does.
 pub fn Tour.drag(edit self, distance: F64) {
   claim @stops == old @stops
+  claim @names_where_it_is_heading(old @balcony())
 
   @x = within_street(@x + distance)
   @destination = @x
@@ -96,9 +97,28 @@ pub fn Tour.drag(edit self, distance: F64) {
 // Sends the view gliding further, as a wheel or a flick does.
 pub fn Tour.scroll(edit self, distance: F64) {
   claim @stops == old @stops
+  claim @names_where_it_is_heading(old @balcony())
 
   @destination = within_street(@destination + distance)
   @choose_nearest()
+}
+
+// No decorated house is nearer than the one that's named. Of its two floors, the top one is named
+// left of the middle and the lower one right of it. At the middle, the lower one is named only if
+// it was `earlier`.
+spec fn Tour.names_where_it_is_heading(self, earlier: Int?) -> Bool {
+  named = @balcony() else return true
+  middle = middle_of(named)
+  wants_lower = @destination > middle or (@destination == middle and earlier == named)
+  wants_top = @destination < middle or (@destination == middle and earlier != named + 1)
+  @stops.all(other => {
+    if other == named { return true }
+    if street.balconies[other].house != street.balconies[named].house {
+      return not (@distance_to(other) < @distance_to(named))
+    }
+
+    if street.balconies[named].railing.rail == street.upper_rail { wants_top } else { wants_lower }
+  })
 }
 
 // Of two floors of one house, the one that's already chosen stays so.

@@ -67,3 +67,53 @@ test "scrolling back along the street stops at every house that has a decorated 
     expect seen.has(house) == chosen.any(balcony => street.balconies[balcony].house == house)
   }
 }
+
+type Stride = Int where 5 <= it <= 120
+
+test "a slow drag or scroll along the street names the balconies that Next or Previous would" (
+  picks: List<u8>,
+  stride: Stride,
+) {
+  everything = List.filled_by(street.balconies.size, balcony => Int(balcony))
+  some_of_them = picks.map(pick => Int(pick) % street.balconies.size)
+  for (chosen, way) in [
+    (everything, 1.0),
+    (everything, -1.0),
+    (some_of_them, 1.0),
+    (some_of_them, -1.0),
+  ] {
+    for is_dragged in [true, false] {
+      var tour = tour_of(chosen)
+      tour.drag(-9000.0 * way)
+      var named: List<Int?> = [tour.balcony()]
+      for _ in 0..5000 / stride {
+        if is_dragged { tour.drag(F64(stride) * way) } else { tour.scroll(F64(stride) * way) }
+        if named.last() != some(tour.balcony()) { named.push(tour.balcony()) }
+      }
+
+      expect named == stepped_through(chosen, is_onward: way > 0.0)
+    }
+  }
+}
+
+fn stepped_through(balconies: [Int], is_onward: Bool) -> List<Int?> {
+  var tour = tour_of(balconies)
+  while is_onward and tour.can_go_back() { tour.go_back() }
+  var named: List<Int?> = [tour.balcony()]
+  while (if is_onward { tour.can_go_on() } else { tour.can_go_back() }) {
+    if is_onward { tour.go_on() } else { tour.go_back() }
+    named.push(tour.balcony())
+  }
+
+  named
+}
+
+test "at the very middle of a house, a floor that's chosen stays, and otherwise it's the top one" {
+  var tour = tour_of([3, 4, 5])
+  tour.scroll(-380.0)
+  expect tour.balcony() == 3
+  for (distance, floor) in [(1.0, 4), (-1.0, 4), (-1.0, 3), (1.0, 3)] {
+    tour.scroll(distance)
+    expect tour.balcony() == floor
+  }
+}
