@@ -103,29 +103,49 @@ pub fn Tour.scroll(edit self, distance: F64) {
   @choose_nearest()
 }
 
-// No decorated house is nearer than the one that's named. Of its two floors, the top one is named
-// left of the middle and the lower one right of it. At the middle, the lower one is named only if
-// it was `earlier`.
+// No stop has a better right to the caption. `earlier` is the one that had it before.
 spec fn Tour.names_where_it_is_heading(self, earlier: Int?) -> Bool {
   named = @balcony() else return true
-  middle = middle_of(named)
-  wants_lower = @destination > middle or (@destination == middle and earlier == named)
-  wants_top = @destination < middle or (@destination == middle and earlier != named + 1)
-  @stops.all(other => {
-    if other == named { return true }
-    if street.balconies[other].house != street.balconies[named].house {
-      return not (@distance_to(other) < @distance_to(named))
-    }
-
-    if street.balconies[named].railing.rail == street.upper_rail { wants_top } else { wants_lower }
-  })
+  @stops.all(other => not @should_name(other, named, earlier))
 }
 
-// Of two floors of one house, the one that's already chosen stays so.
-fn Tour.choose_nearest(edit self) {
-  for stop in 0..@stops.size {
-    if @distance_to(@stops[stop]) < @distance_to(@stops[@at]) { @at = stop }
+// The nearer house comes first. Of its two floors, it's the top one left of the middle and the
+// lower one right of it. At the middle, it's the lower one only if that was named `earlier`.
+spec fn Tour.should_name(self, other: Int, named: Int, earlier: Int?) -> Bool {
+  if other == named { return false }
+  middle = middle_of(named)
+  if street.balconies[other].house != street.balconies[named].house {
+    return (middle_of(other) - @destination).abs() < (middle - @destination).abs()
   }
+
+  if street.balconies[other].railing.rail == street.upper_rail {
+    @destination < middle or (@destination == middle and earlier != named)
+  } else {
+    @destination > middle or (@destination == middle and earlier == other)
+  }
+}
+
+// In a tie, the stop that's already chosen stays so, and otherwise the earlier one wins.
+fn Tour.choose_nearest(edit self) {
+  claim identical(self, Tour { ..old self, at: @at })
+  claim @names_where_it_is_heading(old @balcony())
+
+  for stop in 0..@stops.size {
+    invariant identical(self, Tour { ..old self, at: @at })
+    invariant @at == old @at or (@at < stop and @is_nearer(@stops[@at], @stops[old @at]))
+    invariant every seen in 0..stop { not @should_name(@stops[seen], @stops[@at], old @balcony()) }
+
+    if @is_nearer(@stops[stop], @stops[@at]) { @at = stop }
+  }
+}
+
+// Two floors of one house share a middle. The top one comes first, so it gets the left half.
+fn Tour.is_nearer(self, balcony: Int, other: Int) -> Bool {
+  if street.balconies[balcony].house != street.balconies[other].house {
+    return @distance_to(balcony) < @distance_to(other)
+  }
+
+  if balcony < other { @destination < middle_of(other) } else { @destination > middle_of(other) }
 }
 
 fn Tour.distance_to(self, balcony: Int) -> F64 { (middle_of(balcony) - @destination).abs() }
@@ -134,6 +154,9 @@ pub fn Tour.glide(edit self, seconds: F64) {
   claim identical(self, Tour { ..old self, x: @x })
 
   @x += (@destination - @x) * (1.0 - (-6.0 * seconds).exp())
+
+  // It has to arrive exactly, since the least bit to one side of a middle chooses a floor.
+  if (@destination - @x).abs() < 0.1 { @x = @destination }
 }
 
 fn within_street(x: F64) -> F64 { x.clamp(street.houses[0].left, street.end) }

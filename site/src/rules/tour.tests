@@ -20,8 +20,8 @@ test "going back from the end visits each decorated balcony once, in order" {
 test "scrolling chooses the nearest stop, and ends where the houses do" {
   var tour = tour_of([0, 3, 4, 13])
   tour.drag(-3000.0)
-  expect (tour.balcony(), tour.x) == (3, 2000.0)
-  tour.go_on()
+  expect (tour.balcony(), tour.x) == (4, 2000.0)
+  tour.go_back()
   tour.scroll(50.0)
   expect tour.balcony() == 4
   tour.drag(-9000.0)
