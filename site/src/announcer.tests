@@ -71,3 +71,62 @@ test "the last necklace is announced, and no more can be thrown" {
     expect (ride.figures()[1], ride.advice()) == ("0", "That was your last throw.")
   }
 }
+
+// The least box round a line of gold words, in the window's pixels.
+data Line { left: Int, right: Int, top: Int, bottom: Int }
+
+// The lines of words over the first balcony, from the top. The ride mustn't have any confetti.
+fn lines_of_words(ride: Ride, from: Int, to: Int) -> List<Line> {
+  var lines = List<Line>()
+  for y in 240..=324 by 4 {
+    for x in from..to by 3 {
+      color = ride.tab.color_at(css("canvas"), F64(x), F64(y))
+      if color.r < 200 or color.g < 160 or color.b > 65 { continue }
+      if lines.last() is some(line) and line.bottom >= y - 4 {
+        lines[lines.size - 1] = Line {
+          ..line,
+          left: min(line.left, x),
+          right: max(line.right, x),
+          bottom: y,
+        }
+      } else {
+        lines.push(Line { left: x, right: x, top: y, bottom: y })
+      }
+    }
+  }
+
+  lines
+}
+
+// How wide "Ringer! +100" is depends on the device's fonts.
+fn is_one_ringer(line: Line) -> Bool { 135 < line.right - line.left < 215 }
+
+test "the words for a catch that's behind the float are wholly in the window" {
+  set_time_limit(120s)
+  var ride = start_ride()
+  ride.tab.set_reduced_motion(true)
+  ride.roll_on(7.6)
+  ride.throw_at(470.0, 365.0)
+  ride.pass(2.2)
+  expect ride.across(470.0) < 0.0
+  lines = lines_of_words(ride, 0, 240)
+  expect lines.size == 1 and is_one_ringer(lines[0])
+  expect 0 < lines[0].left < 20
+}
+
+test "the words for an older catch make way for the newest" {
+  set_time_limit(120s)
+  var ride = start_ride()
+  ride.tab.set_reduced_motion(true)
+  ride.pass(1.0)
+  for x in [470.0, 570.0] { ride.throw_at(x, 365.0) }
+  ride.pass(2.2)
+  expect ride.figures()[0] == "200"
+  lines = lines_of_words(ride, 180, 510)
+  expect lines.size == 2 and lines.all(is_one_ringer)
+  for (line, post) in [(lines[0], 470.0), (lines[1], 570.0)] {
+    expect F64(line.left + line.right).is_near(2.0 * ride.across(post), 20.0)
+  }
+
+  expect lines[1].bottom == 324
+}
