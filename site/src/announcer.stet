@@ -1,7 +1,9 @@
 // Tells the player what has just happened, beside the necklace, in a line of text and by a sound.
 import ./paint/flourishes { Callout, callout_seconds }
-import ./rules/camera { spot_of }
+import ./paint/pen { Pen }
+import ./rules/camera { Camera, spot_of }
 import ./rules/catches { Catch }
+import ./rules/layout { Area, Label, Span }
 import ./rules/necklace { Necklace }
 import ./rules/news { Outcome }
 import ./sound/cues
@@ -32,4 +34,22 @@ pub fn keep_up(necklaces: [Necklace], judged: [Catch?], seconds: F64) {
   }
 
   @announced = outcomes
+}
+
+// Moves the words to where they can be read. The pen has to be looking through the camera.
+pub fn make_room(pen: Pen, camera: Camera) {
+  // Words that have gone don't come back. They're the oldest, so the others keep their positions.
+  labels = @callouts.reversed().filter_map(callout => {
+    Label { shift: try callout.shift, home: flourishes.home_of(pen, callout) }
+  })
+
+  places = layout.arrange(labels, Area {
+    across: Span { low: camera.left, high: camera.right() },
+    down: Span { low: camera.top, high: camera.bottom() },
+  })
+
+  for i in 0..labels.size {
+    @callouts[@callouts.size - 1 - i].shift =
+      places.get(i).map(place => place.shift_from(labels[i].home))
+  }
 }

@@ -54,6 +54,10 @@ fn animate(canvas: HTMLCanvasElement) {
 }
 
 fn draw(pen: Pen, density: F64) {
+  scene.look_through(pen, game.camera, density)
+
+  // The last words of a ride are still fading behind its results.
+  if game.screen is :riding | :paused | :finished { announcer.make_room(pen, game.camera) }
   picture = Scene {
     camera: game.camera,
     parade: game.parade,
@@ -64,7 +68,6 @@ fn draw(pen: Pen, density: F64) {
     has_fireworks: game.screen is :finished | :touring,
   }
 
-  scene.look_through(pen, game.camera, density)
   picture.draw(pen)
   if game.screen == :riding and game.parade.beads_in_hand() is not none {
     picture.draw_chances(pen)

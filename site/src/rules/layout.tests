@@ -1,0 +1,57 @@
+fn area(left: Int, top: Int, width: Int, height: Int) -> Area {
+  Area {
+    across: Span { low: F64(left), high: F64(left + width) },
+    down: Span { low: F64(top), high: F64(top + height) },
+  }
+}
+
+fn fresh(home: Area) -> Label { Label { home, shift: Spot { x: 0.0, y: 0.0 } } }
+
+// The window is small, so that it often fills up. Some words are wholly outside it.
+const side = 12
+const small_window = area(0, 0, side, side)
+
+type Start = Int where -8 <= it <= 16
+type Length = Int where 1 <= it <= 7
+data Words { left: Start, top: Start, width: Length, height: Length }
+
+// Every place of this size that's in the window and covers none of the others.
+fn free_places(words: Words, others: [Area]) -> List<Area> {
+  var found = List<Area>()
+  for left in 0..=side - words.width {
+    for top in 0..=side - words.height {
+      place = area(left, top, words.width, words.height)
+      is_covering = others.any(other => {
+        max(place.across.low, other.across.low) < min(place.across.high, other.across.high)
+          and max(place.down.low, other.down.low) < min(place.down.high, other.down.high)
+      })
+
+      if not is_covering { found.push(place) }
+    }
+  }
+
+  found
+}
+
+fn apart(a: Area, b: Area) -> F64 { (a.across.low - b.across.low).hypot(a.down.low - b.down.low) }
+
+test "words keep their size, take the nearest free place, and only go if there's none" (
+  all: List<Words>,
+) {
+  // Each was last at the place in the window that's nearest its home, as if it had been alone.
+  homes = all.map(words => area(words.left, words.top, words.width, words.height))
+  alone = List.filled_by(all.size, i => {
+    free_places(all[i], []).min_by(place => apart(place, homes[i])) else panic("it fits")
+  })
+
+  labels =
+    List.filled_by(all.size, i => Label { home: homes[i], shift: alone[i].shift_from(homes[i]) })
+  places = arrange(labels, small_window)
+  for i, place in places {
+    free = free_places(all[i], places[..i])
+    expect free.has(place)
+    expect free.all(other => apart(place, alone[i]) <= apart(other, alone[i]) + 1e-9)
+  }
+
+  if places.size < all.size { expect free_places(all[places.size], places).is_empty() }
+}
