@@ -42,6 +42,10 @@ It's written in Stet, whose pages are experimental. It has only been tried in Ch
 - Proved: a drag or a scroll chooses its house and its floor by that rule.
 - Only tested: that the view gets there, how far a drag or a scroll moves it, and that a slow one from end to end names every decorated balcony once, in the order that Next or Previous would.
 
+**The words that pop up for a catch can be read.** During a ride they stay wholly inside the window, as near their necklace as that allows, and never overlap. The newest keeps its place, and older ones make way. If there's no room the oldest goes early, though its confetti and cheering carry on.
+- Proved: every place that's given to some words is inside the window and clear of the other places. Words only move or go if their own place is partly outside the window or taken by newer words.
+- Only tested: that a place is as large as its words and is the nearest that's free, that words only go when there's no room, and that they're measured and drawn to match their places.
+
 It's also proved that throwing, moving the parade on and judging the catches never panic. The other proofs are about calls that return, and those about painting rely on Stet's experimental model of a page. The rest of the physics and the drawing, the controls, and the page's use of these rules for its figures and buttons are only tested. The tests play the sounds but can't hear them.
 
 ## Where the brief was silent
@@ -55,6 +59,7 @@ It's also proved that throwing, moving the parade on and judging the catches nev
 - The loop opens and shuts faster as the street goes on. The street is the same on every ride.
 - Only the best score outlasts a reload, apart from whether the sound is on. Both are kept in the browser.
 - The keyboard moves the tour from stop to stop only.
+- Words that make way take the nearest free place, but keep to the side that they're on unless another is much nearer. They don't make way for the score or the line of advice, which lie over the canvas. On the title and the tour, they don't look for room at all.
 - A key that's held down acts just once, apart from the arrows and Tab.
 - Pausing, or leaving the window, ends a twirl without spending the necklace.
 

@@ -3,7 +3,7 @@ import ./paint/flourishes { Callout, callout_seconds }
 import ./paint/pen { Pen }
 import ./rules/camera { Camera, spot_of }
 import ./rules/catches { Catch }
-import ./rules/layout { Area, Label, Span }
+import ./rules/layout { Area, Span }
 import ./rules/necklace { Necklace }
 import ./rules/news { Outcome }
 import ./sound/cues
@@ -38,18 +38,9 @@ pub fn keep_up(necklaces: [Necklace], judged: [Catch?], seconds: F64) {
 
 // Moves the words to where they can be read. The pen has to be looking through the camera.
 pub fn make_room(pen: Pen, camera: Camera) {
-  // Words that have gone don't come back. They're the oldest, so the others keep their positions.
-  labels = @callouts.reversed().filter_map(callout => {
-    Label { shift: try callout.shift, home: flourishes.home_of(pen, callout) }
-  })
-
-  places = layout.arrange(labels, Area {
+  homes = @callouts.map(callout => flourishes.home_of(pen, callout))
+  flourishes.fit_words(edit @callouts, homes, Area {
     across: Span { low: camera.left, high: camera.right() },
     down: Span { low: camera.top, high: camera.bottom() },
   })
-
-  for i in 0..labels.size {
-    @callouts[@callouts.size - 1 - i].shift =
-      places.get(i).map(place => place.shift_from(labels[i].home))
-  }
 }

@@ -3,7 +3,7 @@ import browser
 import math { tau }
 import ../rules/camera { Spot }
 import ../rules/ironwork { Railing }
-import ../rules/layout { Area, Span }
+import ../rules/layout { Area, Label, Span }
 import ../rules/news { News }
 import ../rules/street
 import ./colors
@@ -45,6 +45,21 @@ pub fn home_of(pen: Pen, callout: Callout) -> Area {
       low: y - ink.font_bounding_box_ascent - margin,
       high: y + ink.font_bounding_box_descent + margin,
     },
+  }
+}
+
+// `homes` has one for each callout, and the newest is last.
+pub fn fit_words(edit callouts: List<Callout>, homes: [Area], window: Area) {
+  var labels = List<Label>()
+  for i, callout in reverse callouts {
+    // Words that have gone don't come back, and all the older ones went with them.
+    shift = callout.shift else break
+    labels.push(Label { home: homes[i], shift })
+  }
+
+  places = layout.arrange(labels, window)
+  for i, label in labels {
+    callouts[callouts.size - 1 - i].shift = places.get(i).map(place => place.shift_from(label.home))
   }
 }
 

@@ -19,7 +19,66 @@ pub fn arrange(labels: [Label], window: Area) -> List<Area> {
     }
   }
 
-  labels.map(label => label.home)
+  var places = List<Area>()
+  for label in labels {
+    place = find_room(label, window, places) else break
+    places.push(place)
+  }
+
+  places
+}
+
+// The nearest free place is always level with home or up against other words, in each direction.
+fn find_room(label: Label, window: Area, taken: [Area]) -> Area? {
+  claim if result is some(place) { can_be_read(place, window, taken) }
+  claim if can_be_read(label.home, window, taken) { identical(result, some(label.home)) }
+
+  across = label.home.across.moved_into(window.across)
+  down = label.home.down.moved_into(window.down)
+  wanted = Area { across, down }
+  if wanted.is_free(window, taken) { return wanted }
+
+  rows = down.choices(taken.map(other => other.down))
+  var best: Area? = none, least = F64.infinity()
+  for column in across.choices(taken.map(other => other.across)) {
+    for row in rows {
+      place = Area { across: column, down: row }
+      (detour, shift) = (place.shift_from(wanted), place.shift_from(label.home))
+
+      // A jump counts against a place too, or words would flit between two that are equally near.
+      cost =
+        length(detour.x, detour.y) + 0.5 * length(shift.x - label.shift.x, shift.y - label.shift.y)
+      if cost < least and place.is_free(window, taken) { (best, least) = (some(place), cost) }
+    }
+  }
+
+  best
+}
+
+// A browser's `hypot` is too slow for a crowd of words.
+fn length(x: F64, y: F64) -> F64 { (x * x + y * y).sqrt() }
+
+fn Area.is_free(self, window: Area, taken: [Area]) -> Bool {
+  @across.is_within(window.across)
+    and @down.is_within(window.down)
+    and taken.all(other => @across.is_clear_of(other.across) or @down.is_clear_of(other.down))
+}
+
+fn Span.is_within(self, other: Span) -> Bool { other.low <= @low and @high <= other.high }
+fn Span.is_clear_of(self, other: Span) -> Bool { @high <= other.low or other.high <= @low }
+
+// These set one end exactly, so that rounding can't leave it over the edge that it's put against.
+fn Span.starting_at(self, low: F64) -> Span { Span { low, high: low + (@high - @low) } }
+fn Span.ending_at(self, high: F64) -> Span { Span { low: high - (@high - @low), high } }
+
+fn Span.moved_into(self, other: Span) -> Span {
+  if @low < other.low { return @starting_at(other.low) }
+  if @high > other.high { @ending_at(other.high) } else { self }
+}
+
+// Staying put, or going just before or just after one of the others.
+fn Span.choices(self, others: [Span]) -> List<Span> {
+  [self] + others.flat_map(other => [@ending_at(other.low), @starting_at(other.high)])
 }
 
 // The place is wholly in the window, and wholly to one side of each of the others.

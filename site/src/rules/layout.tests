@@ -55,3 +55,32 @@ test "words keep their size, take the nearest free place, and only go if there's
 
   if places.size < all.size { expect free_places(all[places.size], places).is_empty() }
 }
+
+test "when there's no room, it's the oldest words that go, even if they're the smallest" {
+  labels = [area(0, 0, 12, 5), area(0, 0, 12, 5), area(0, 0, 12, 5), area(0, 11, 1, 1)].map(fresh)
+  expect arrange(labels, small_window) == [area(0, 0, 12, 5), area(0, 5, 12, 5)]
+}
+
+test "words that have made way keep to their side, until their own place is free" {
+  window = area(0, 0, 100, 100)
+  (newest, home) = (area(0, 50, 100, 10), area(0, 51, 100, 10))
+  older = Label { home, shift: Spot { x: 0.0, y: -11.0 } }
+  expect arrange([fresh(newest), older], window) == [newest, area(0, 40, 100, 10)]
+  expect arrange([fresh(newest), fresh(home)], window) == [newest, area(0, 60, 100, 10)]
+  expect arrange([older], window) == [home]
+}
+
+test "rounding doesn't lose any of a ride's words, wherever the float is" (step: u16) {
+  left = F64(step) / 11.3
+  window = Area {
+    across: Span { low: left, high: left + 560.7 },
+    down: Span { low: -0.3, high: 760.1 },
+  }
+
+  home = Area {
+    across: Span { low: left - 200.1, high: left - 29.7 },
+    down: Span { low: 300.3, high: 338.9 },
+  }
+
+  expect arrange(List.filled(36, fresh(home)), window).size == 36
+}
