@@ -35,7 +35,7 @@ It's written in Stet, whose pages are experimental. It has only been tried in Ch
 - Only tested: that a real throw is caught by a rail just when it comes to rest on it, exactly where the string crosses between two beads, when a falling loop hooks on or is dropped, and that every necklace does come to rest, so that the ride ends.
 
 **A stray press never closes the results or starts a new ride.** When a ride ends, also by "Skip to the end", the results take no press for 1.5 seconds, and their buttons are dimmed. A press that begins before then does nothing, however late it's let go. Then "Stroll back down the street" has the focus. Results that are opened again from the tour have no wait.
-- Only tested: all of this, with Space, Enter and Escape, and with the mouse and a finger on each button and outside the panel.
+- Only tested: that early presses do nothing and later ones work, with Space, Enter and Escape, and with the mouse and a finger on each button and outside the panel.
 
 **The tour leaves nothing out.** A drag or a scroll chooses the decorated house that's nearest to where the view is heading. If both of its floors are decorated, it chooses the top one left of the house's middle, and the lower one right of it. At exactly the middle, a floor that's already chosen stays, and otherwise it's the top one.
 - Proved: it stops at just the balconies that hold a scoring necklace, once each and in their order, and no drag or scroll loses a stop. Previous and Next move by one stop, aim the view at that balcony, and are available just while there's a stop on that side.
@@ -43,7 +43,7 @@ It's written in Stet, whose pages are experimental. It has only been tried in Ch
 - Only tested: that the view gets there, how far a drag or a scroll moves it, and that a slow one from end to end names every decorated balcony once, in the order that Next or Previous would.
 
 **The words that pop up for a catch can be read.** During a ride they stay wholly inside the window, as near their necklace as that allows, and never overlap. The newest keeps its place, and older ones make way. If there's no room the oldest goes early, though its confetti and cheering carry on.
-- Proved: every place that's given to some words is inside the window and clear of the other places. Words only move or go if their own place is partly outside the window or taken by newer words.
+- Proved: every place that's given to some words is inside the window and clear of the other places. Words keep their own place if it's inside the window and clear of newer words, unless some newer ones found no room.
 - Only tested: that a place is as large as its words and is the nearest that's free, that words only go when there's no room, and that they're measured and drawn to match their places.
 
 It's also proved that throwing, moving the parade on and judging the catches never panic. The other proofs are about calls that return, and those about painting rely on Stet's experimental model of a page. The rest of the physics and the drawing, the controls, and the page's use of these rules for its figures and buttons are only tested. The tests play the sounds but can't hear them.
