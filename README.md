@@ -10,6 +10,28 @@ A game on a 2D canvas. You ride a carnival float down a street of iron balconies
 | Ringer | The loop is round a post | 100 |
 | Link | The loop hangs from the tail of an earlier necklace | 50 for each necklace above it |
 
+Each balcony has a sign with a wish on it. Only the necklaces that score on that balcony count toward it, each as the kind of catch that it scores for. Wishes pay no points.
+
+| | Wish | It's granted while |
+|-|-|-|
+| 1 | Every post! | Each of its posts has a ringer |
+| 2 | A chain of 3! | A necklace has at least two above it in its chain |
+| 3 | Over the rail! | There's a drape |
+| 4 | Something purple! | A necklace has at least one purple bead |
+| 5 | One of each! | There's a ringer, a link and a drape |
+
+There are five nights: Friday, Saturday, Sunday, Lundi Gras and Mardi Gras. The first balcony has wish 1 on Friday, wish 2 on Saturday, and so on. Each later balcony has the next wish, with 1 following 5. The page opens on Friday, and the title screen offers every night. "Ride again" and "Start over" keep the night, and "Next night" moves on, to Friday after Mardi Gras.
+
+A ride with no points is "Just Along for the Ride". Any other's title goes by its wishes.
+
+| Wishes | Title |
+|-|-|
+| 0 to 2 | Sidewalk Sprinkler |
+| 3 to 5 | Friend of the Krewe |
+| 6 to 8 | Balcony Charmer |
+| 9 to 11 | Captain of the Krewe |
+| 12 to 14 | Monarch of Carnival |
+
 It's written in Stet, whose pages are experimental. It has only been tried in Chromium. Running it needs Node 22.15 or later.
 
     stet run --watch    # serves it at http://127.0.0.1:8080
@@ -34,6 +56,12 @@ It's written in Stet, whose pages are experimental. It has only been tried in Ch
 - Proved: a drape passed the test for lying over one rail both where it last came to rest and where it is now. That test only passes a loop with two neighboring beads, one in front of the rail and one behind it, that aren't both past one end of it, both below it or both above its posts. It always passes if two such beads are both over the rail and below the tips. The rail includes its rounded ends, which reach 7 units further.
 - Only tested: that a real throw is caught by a rail just when it comes to rest on it, exactly where the string crosses between two beads, when a falling loop hooks on or is dropped, and that every necklace does come to rest, so that the ride ends.
 
+**A wish counts as granted just while its balcony's scoring necklaces meet it, and the sign, figures, results and tour agree.** It's lost if a necklace that it needs slips off, and can be granted again. A granted sign is gold and has a tick. No sign hides a post, a necklace or another sign.
+
+**A night's record is one real ride of that night, and only a better ride replaces it.** It's the finished ride with the most wishes, and of those the highest score. A skipped ride is finished. A tie, an abandoned ride, a ride with no points and the title screen's own ride set no record. The best score is separate, and is across all nights.
+
+**Every throw lands and scores the same on every night.**
+
 **A stray press never closes the results or starts a new ride.** When a ride ends, also by "Skip to the end", the results take no press for 1.5 seconds, and their buttons are dimmed. A press that begins before then does nothing, however late it's let go. Then "Stroll back down the street" has the focus. Results that are opened again from the tour have no wait.
 - Only tested: that early presses do nothing and later ones work, with Space, Enter and Escape, and with the mouse and a finger on each button and outside the panel.
 
@@ -42,7 +70,7 @@ It's written in Stet, whose pages are experimental. It has only been tried in Ch
 - Proved: a drag or a scroll chooses its house and its floor by that rule.
 - Only tested: that the view gets there, how far a drag or a scroll moves it, and that a slow one from end to end names every decorated balcony once, in the order that Next or Previous would.
 
-**The words that pop up for a catch can be read.** During a ride they stay wholly inside the window, as near their necklace as that allows, and never overlap. The newest keeps its place, and older ones make way. If there's no room the oldest goes early, though its confetti and cheering carry on.
+**The words that pop up for a catch or a wish can be read.** During a ride they stay wholly inside the window, as near their necklace or balcony as that allows, and never overlap. The newest keeps its place, and older ones make way. If there's no room the oldest goes early, though its confetti and cheering carry on.
 - Proved: every place that's given to some words is inside the window and clear of the other places. Words keep their own place if it's inside the window and clear of newer words, unless some newer ones found no room.
 - Only tested: that a place is as large as its words and is the nearest that's free, that words only go when there's no room, and that they're measured and drawn to match their places.
 
@@ -56,8 +84,8 @@ It's also proved that throwing, moving the parade on and judging the catches nev
 - A necklace on a balcony's floor is a miss, and earns no stop on the tour.
 - A necklace that has settled stays put until another pulls on it, even if it's barely holding on.
 - Any number of ringers can share a post. Necklaces meet only where one hooks another, and otherwise pass through each other.
-- The loop opens and shuts faster as the street goes on. The street is the same on every ride.
-- Only the best score outlasts a reload, apart from whether the sound is on. Both are kept in the browser.
+- The loop opens and shuts faster as the street goes on. The street is the same on every ride, apart from its wishes.
+- Only the best score, the nights' records and whether the sound is on outlast a reload. They're kept in the browser.
 - The keyboard moves the tour from stop to stop only.
 - Words that make way take the nearest free place, but keep to the side that they're on unless another is much nearer. They don't make way for the score or the line of advice, which lie over the canvas. On the title and the tour, they don't look for room at all.
 - A key that's held down acts just once, apart from the arrows and Tab.
