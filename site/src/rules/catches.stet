@@ -1,7 +1,7 @@
 // What each necklace is holding, and what that's worth. Nothing here is stored: a score is worked
 // out afresh from where the beads are, so a necklace that slips off takes its points with it.
 import ./cord
-import ./ironwork { Railing }
+import ./ironwork { Post, Railing }
 import ./necklace { Necklace }
 import ./street
 
@@ -38,11 +38,12 @@ pub fn is_ringer(necklace: Necklace, railing: Railing) -> Bool {
     any x in railing.posts { ironwork.surrounds(necklace.cord.points, railing.post_at(x)) }
   }
 
+  railing.posts.any(x => is_round(necklace, railing.post_at(x)))
+}
+
+pub fn is_round(necklace: Necklace, post: Post) -> Bool {
   settled = necklace.settled else return false
-  railing.posts.any(x => {
-    post = railing.post_at(x)
-    ironwork.encloses(settled, post) and ironwork.encloses(necklace.cord.points, post)
-  })
+  ironwork.encloses(settled, post) and ironwork.encloses(necklace.cord.points, post)
 }
 
 pub fn is_draped(necklace: Necklace, railing: Railing) -> Bool {
