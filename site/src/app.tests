@@ -9,9 +9,9 @@ test "the title says what each catch is worth, and the rehearsal's throws aren't
   expect tab.texts(css(".title dd")) == ["25", "100", "50, 100, 150…"]
   wait(2s)
   tab.press("space")
-  expect tab.texts(css(".hud dd")) == ["0", "36"]
+  expect tab.texts(css(".hud dd")) == ["0", "36", "0"]
   wait(3s)
-  expect tab.texts(css(".hud dd")) == ["0", "36"]
+  expect tab.texts(css(".hud dd")) == ["0", "36", "0"]
 }
 
 test "nothing moves or lands while the game is paused" {
@@ -108,7 +108,7 @@ test "the sound can be turned off by its button or by M, and stays off" {
   tab.reload()
   tab.click("Start the parade")
   expect tab.attribute("Sound", "aria-pressed") == "false"
-  expect tab.texts(css(".hud dd")) == ["0", "36"]
+  expect tab.texts(css(".hud dd")) == ["0", "36", "0"]
 }
 
 test "every screen's controls fit a small phone, either way up" {
@@ -126,7 +126,7 @@ test "every screen's controls fit a small phone, either way up" {
   ] {
     expect becomes_true(15s, () => tab.is_visible(step) and tab.is_enabled(step))
     wait(500ms)
-    for box in tab.bounding_boxes(css("button")) {
+    for box in tab.bounding_boxes(css("button, input")) {
       expect box.x >= 0.0 and box.x + box.width <= F64(width)
       expect box.y >= 0.0 and box.y + box.height <= F64(height)
     }

@@ -8,6 +8,7 @@ import ./rules/parade { Parade }
 import ./rules/rehearsal
 import ./rules/tally { tally_of }
 import ./rules/vector { Vector }
+import ./rules/wishes { Night }
 import ./sound/band
 import ./sound/cues
 import ./sound/speaker
@@ -22,6 +23,7 @@ const rehearsal_share = 0.48
 pub type Screen = title | riding | paused | finished | touring
 
 pub var screen = Screen.title
+pub var night = Night.friday
 pub var parade = rehearsal.warmed_up()
 pub var viewport = Viewport { width: 1280.0, height: 760.0 }
 
@@ -39,6 +41,9 @@ pub live camera = match @screen {
 
 pub live catches = @parade.catches()
 pub live tally = tally_of(@catches)
+
+// The balconies whose wishes are granted.
+pub live granted = wishes.granted(@night, @parade.thrown, @catches)
 
 live is_loop_open = @screen == :riding and @parade.twirl?.stage() == :open
 
@@ -85,6 +90,11 @@ fn ride(seconds: F64) {
     grace.begin()
     show_results()
   }
+}
+
+// A ride keeps its night from start to finish.
+pub fn choose_night(night: Night) {
+  if @screen == :title { @night = night }
 }
 
 pub fn start() {

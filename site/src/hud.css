@@ -58,3 +58,10 @@ progress {
   text-align: center;
   pointer-events: none;
 }
+
+@media (max-width: 440px) {
+  .hud { inset-inline: 0.5rem; gap: 0.35rem; }
+  dl { gap: 0.55rem; padding-inline: 0.6rem; }
+  dt { font-size: 0.62rem; letter-spacing: 0.03em; }
+  dd { font-size: 1.25rem; }
+}

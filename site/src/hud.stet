@@ -10,6 +10,7 @@ pub view Hud() {
     <dl>
       <div class="score"><dt>"Score"</dt><dd>{game.tally.score.with_commas()}</dd></div>
       <div class="left"><dt>"Necklaces"</dt><dd>"{game.parade.necklaces_left()}"</dd></div>
+      <div class="wishes"><dt>"Wishes"</dt><dd>"{game.granted.size}"</dd></div>
     </dl>
     <progress
       aria-label="How far down the street"

@@ -167,6 +167,6 @@ test "any press does nothing if it begins before the wait is over, and works if 
       tab.click("Ride again")
     }
 
-    expect tab.texts(css(".hud dd")) == ["0", "36"]
+    expect tab.texts(css(".hud dd")) == ["0", "36", "0"]
   }
 }

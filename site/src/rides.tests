@@ -4,12 +4,18 @@ import test_tabs { BrowserTab, becomes_true, css, open_blank_tab, wait }
 // `seconds` is how long the float has been rolling.
 pub data Ride { tab: BrowserTab, seconds: F64 = 0.0 }
 
-pub fn start_ride(is_touch: Bool = false) -> Ride {
+pub fn open_title(is_touch: Bool = false) -> BrowserTab {
   tab = open_blank_tab()
   if is_touch { tab.add_touch_screen() }
   tab.resize(1000, 760)
   tab.set_frame_rate(10)
   tab.visit("/")
+  tab
+}
+
+pub fn start_ride(is_touch: Bool = false, night: Str? = none) -> Ride {
+  tab = open_title(is_touch: is_touch)
+  if night is some(label) { tab.click(label) }
   tab.click("Start the parade")
   Ride { tab }
 }
@@ -43,7 +49,10 @@ pub fn Ride.throw_at(edit self, x: F64, y: F64) {
 }
 
 // The score, and the necklaces that are left.
-pub fn Ride.figures(self) -> List<Text> { @tab.texts(css(".hud dd")) }
+pub fn Ride.figures(self) -> List<Text> { @tab.texts(css(".hud .score dd, .hud .left dd")) }
+
+// The score, and the wishes that are granted.
+pub fn Ride.standing(self) -> List<Text> { @tab.texts(css(".hud .score dd, .hud .wishes dd")) }
 
 pub fn Ride.advice(self) -> Text { @tab.texts(css(".advice")).join("") }
 

@@ -4,10 +4,10 @@
   left: max(1.5rem, 3vw);
   translate: 0 -50%;
   display: grid;
-  gap: 1rem;
+  gap: 0.8rem;
   width: 25rem;
   max-height: calc(100% - 1rem);
-  padding: 1.8rem 2rem 1.4rem;
+  padding: 1.6rem 2rem 1.2rem;
   overflow: auto;
 }
 
@@ -51,19 +51,97 @@ dl {
 dt { color: var(--faint); font-size: 0.8rem; }
 dd { font: 700 1.2rem var(--font-heading); white-space: nowrap; }
 
+fieldset { display: block; min-width: 0; margin: 0; padding: 0; border: 0; }
+legend { margin: 0 0 0.5rem; padding: 0; font-size: 0.95rem; font-weight: 400; line-height: 1.35; }
+
+.nights { display: flex; flex-wrap: wrap; gap: 0.25rem; }
+
+.nights label {
+  position: relative;
+  flex: 1 1 30%;
+  display: grid;
+  grid-template-columns: 1fr;
+  align-content: center;
+  gap: 0;
+  min-height: 2.75rem;
+  margin: 0;
+  padding: 0.3rem 0.1rem;
+  border: 1px solid var(--edge);
+  border-radius: 0.6rem;
+  background: #2b1752;
+  font-size: 0.85rem;
+  font-weight: 700;
+  line-height: 1.25;
+  text-align: center;
+  white-space: nowrap;
+}
+
+/* The radio button has no look of its own, and covers its whole tile. */
+.nights input {
+  appearance: none;
+  position: absolute;
+  inset: 0;
+  width: 100%;
+  height: 100%;
+  margin: 0;
+  border: 0;
+  border-radius: inherit;
+  background: none;
+  box-shadow: none;
+  cursor: pointer;
+}
+
+.nights input::before, .nights input::after { content: none; }
+.nights input:focus-visible { outline: 2px solid var(--cream); outline-offset: 2px; }
+.nights label:hover { background: #41237a; }
+
+.nights label:has(:checked) {
+  border-color: var(--gold);
+  background: #5a2aa6;
+  box-shadow: inset 0 0 0 1px var(--gold);
+  color: var(--gold);
+}
+
 .keys, .best { color: var(--faint); font-size: 0.82rem; text-align: center; }
 
 @media (pointer: coarse) {
   .keys { display: none; }
 }
 
-@media (max-width: 700px), (max-height: 560px) {
+@media (max-width: 700px), (max-height: 720px) {
   .title { gap: 0.6rem; padding: 1rem 1.2rem; }
   h1 { font-size: 2.1rem; }
-  .lead { display: none; }
   dl { padding-block: 0.4rem; }
+}
+
+@media (max-width: 700px), (max-height: 560px) {
+  .lead { display: none; }
 }
 
 @media (max-width: 700px) {
   .title { inset: 0.6rem 0.6rem auto; translate: none; width: auto; }
+}
+
+/* A phone on its side has room for two columns, but not for one long one. */
+@media (min-width: 560px) and (max-height: 500px) {
+  .title {
+    grid-template-columns: 1fr 1fr;
+    align-items: center;
+    gap: 0.4rem 1rem;
+    max-width: 42rem;
+    padding: 0.7rem 1rem;
+  }
+
+  h1 { font-size: 1.7rem; }
+  h1, fieldset { grid-column: 1 / -1; }
+  ol, legend { font-size: 0.82rem; }
+  ol { gap: 0.1rem; }
+  dd { font-size: 1rem; }
+  legend { margin-bottom: 0.3rem; }
+  .nights label { flex-basis: 18%; }
+  .best + .keys { grid-column: 1 / -1; }
+}
+
+@media (min-width: 701px) and (max-height: 500px) {
+  .title { width: 42rem; }
 }

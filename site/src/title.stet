@@ -3,6 +3,7 @@ import ./best
 import ./game
 import ./rules/catches { Kind }
 import ./rules/parade { supply }
+import ./rules/wishes { Night }
 
 pub view Title() {
   <section class="title panel">
@@ -23,10 +24,33 @@ pub view Title() {
         <dd>"{[1, 2, 3].map(above => "{Kind.link.points(above: above)}").join(", ")}…"</dd>
       </div>
     </dl>
+    <fieldset>
+      <legend>
+        "Grant the "
+        <b>"wish"</b>
+        " on each balcony's sign to earn a grander title. The wishes change every night."
+      </legend>
+      <div class="nights">
+        for night in Night.all { <NightChoice night={night}/> }
+      </div>
+    </fieldset>
     <button class="gilt" autofocus on.click={game.start()}>"Start the parade"</button>
     if best.score > 0 {
       <p class="best">"Your best is {best.score.with_commas()}."</p>
     }
     <p class="keys">"Or aim with the arrow keys, and hold " <kbd>"Space"</kbd> "."</p>
   </section>
+}
+
+view NightChoice(night: Night) {
+  <label>
+    <input
+      type="radio"
+      name="night"
+      aria-label={night.label}
+      checked={game.night == night}
+      on.change={game.choose_night(night)}
+    />
+    <span>{night.label}</span>
+  </label>
 }
