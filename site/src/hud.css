@@ -61,7 +61,7 @@ progress {
 
 @media (max-width: 440px) {
   .hud { inset-inline: 0.5rem; gap: 0.35rem; }
-  dl { gap: 0.55rem; padding-inline: 0.6rem; }
+  dl { gap: max(0.5rem, 10vw - 1.55rem); padding-inline: 0.6rem; }
   dt { font-size: 0.62rem; letter-spacing: 0.03em; }
   dd { font-size: 1.25rem; }
 }

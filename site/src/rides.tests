@@ -54,6 +54,21 @@ pub fn Ride.figures(self) -> List<Text> { @tab.texts(css(".hud .score dd, .hud .
 // The score, and the wishes that are granted.
 pub fn Ride.standing(self) -> List<Text> { @tab.texts(css(".hud .score dd, .hud .wishes dd")) }
 
+// How the sign looks whose middle is at this place in the window.
+pub fn sign_at(tab: BrowserTab, x: F64, y: F64) -> Text {
+  board = tab.color_at(css("canvas"), x - 85.0, y - 17.0)
+  has_tick = [114.0, 122.0, 130.0].any(off => {
+    badge = tab.color_at(css("canvas"), x + off, y - 9.0)
+    (badge.r, badge.g, badge.b) == (11, 122, 69)
+  })
+
+  if board.r > 240 and board.g > 200 and board.b < 150 and has_tick { return "gold, with a tick" }
+  if board.r < 100 and board.g < 60 and board.b > 120 and not has_tick { "plain" } else { "neither" }
+}
+
+// The first balcony's sign.
+pub fn Ride.sign(self) -> Text { sign_at(@tab, @across(570.0), 304.0) }
+
 pub fn Ride.advice(self) -> Text { @tab.texts(css(".advice")).join("") }
 
 // Returns once the results are ready to take a press.

@@ -62,6 +62,8 @@ fn draw(pen: Pen, density: F64) {
     camera: game.camera,
     parade: game.parade,
     catches: game.catches,
+    night: game.night,
+    granted: game.granted,
     callouts: announcer.callouts,
     seconds: game.seconds,
     is_calm: game.is_calm,

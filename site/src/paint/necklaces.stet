@@ -5,7 +5,7 @@ import ../rules/camera { spot_of }
 import ../rules/vector { Vector }
 import ./pen { Pen, disc }
 
-table shades_of(color: Color) -> (Str, Str) {
+pub table shades_of(color: Color) -> (Str, Str) {
   :purple => ("#b366ff", "#3b1470")
   :green  => ("#25e08a", "#064a2c")
   :gold   => ("#ffd23f", "#6e4200")

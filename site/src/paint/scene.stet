@@ -4,6 +4,7 @@ import ../rules/camera { Camera, spot_of }
 import ../rules/catches { Catch }
 import ../rules/parade { Parade }
 import ../rules/street
+import ../rules/wishes { Night }
 import ./balconies
 import ./float
 import ./flourishes { Callout }
@@ -12,13 +13,17 @@ import ./necklaces
 import ./pen { Pen }
 import ./people
 import ./roadside
+import ./signs
 import ./sky
 
-// `seconds` is what the scenery moves by. A scene that `is_calm` has no jumping and no confetti.
+// `granted` has the balconies whose wishes are. `seconds` is what the scenery moves by. A scene
+// that `is_calm` has no jumping and no confetti.
 pub data Scene {
   camera: Camera,
   parade: read Parade,
   catches: [Catch?],
+  night: Night,
+  granted: [Int],
   callouts: [Callout],
   seconds: F64,
   is_calm: Bool,
@@ -35,18 +40,42 @@ pub fn look_through(pen: Pen, camera: Camera, density: F64) {
 }
 
 pub fn Scene.draw(self, pen: Pen) {
+  // A sign is never painted over a necklace or a post.
+  claim before signs.draw(_, _, _, _) {
+    necklaces.draw never called and balconies.draw_ironwork never called
+  }
+
   sky.draw(pen, @camera, @seconds)
   if @has_fireworks and not @is_calm { sky.draw_fireworks(pen, @camera, @seconds) }
   roadside.draw_gardens(pen, @camera)
   roadside.draw_road(pen, @camera)
   houses.draw(pen, @camera)
   roadside.draw_lamps(pen, @camera)
+  @draw_signs(pen)
   @draw_balconies(pen)
   @draw_float(pen)
   people.draw_crowd(pen, @camera, @seconds)
   for callout in @callouts {
     if not @is_calm { flourishes.draw_confetti(pen, callout) }
     flourishes.draw_callout(pen, callout)
+  }
+}
+
+fn Scene.draw_signs(self, pen: Pen) {
+  // A sign shows its own balcony's wish, and is gold just when that's granted.
+  claim before signs.draw(_, railing, wish, is_granted) {
+    any i in 0..street.balconies.size {
+      identical(railing, street.balconies[i].railing)
+        and wish == wishes.wish_of(@night, i)
+        and is_granted == @granted.has(i)
+    }
+  }
+
+  for i, balcony in street.balconies {
+    across = signs.area_of(balcony.railing).across
+    if @camera.sees(across.low, across.high) {
+      signs.draw(pen, balcony.railing, wishes.wish_of(@night, i), @granted.has(i))
+    }
   }
 }
 

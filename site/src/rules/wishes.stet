@@ -29,8 +29,10 @@ pub fn Night.next(self) -> Night {
 }
 
 // `balcony` is a position in the street's balconies.
-pub fn wish_of(night: Night, balcony: Int) -> Wish {
-  Wish.all[(Int(night) + balcony).floor_mod(Wish.all.size)]
+pub fn wish_of(night: Night, balcony: Size) -> Wish {
+  claim never panics
+
+  Wish.all[(Int(night) + balcony) % Wish.all.size]
 }
 
 pub proof fn wishes_come_in_turn(night: Night, balcony: u8) {
