@@ -1,18 +1,23 @@
-// Tells the player what has just happened, beside the necklace, in a line of text and by a sound.
+// Tells the player what has just happened, beside the necklace or the balcony, in a line of text
+// and by a sound.
 import ./paint/flourishes { Callout, callout_seconds }
 import ./paint/pen { Pen }
-import ./rules/camera { Camera, spot_of }
+import ./rules/camera { Camera, Spot, spot_of }
 import ./rules/catches { Catch }
 import ./rules/layout { Area, Span }
 import ./rules/necklace { Necklace }
-import ./rules/news { Outcome }
+import ./rules/news { Outcome, Subject }
+import ./rules/street
 import ./sound/cues
+
+// What has become of each necklace, and which balconies have their wishes.
+data Standing { outcomes: List<Outcome>, granted: List<Int> }
 
 pub var message: Text = news.first_advice
 pub var callouts: List<Callout> = []
 
 // This is none at first, since what was hanging before the page opened isn't news.
-var announced: List<Outcome>? = none
+var announced: Standing? = none
 
 pub fn start_over() {
   @message = news.first_advice
@@ -23,17 +28,34 @@ pub fn start_over() {
 pub fn say(message: Str) { @message = message }
 
 // Call this each frame, `seconds` after the last.
-pub fn keep_up(necklaces: [Necklace], judged: [Catch?], seconds: F64) {
+pub fn keep_up(necklaces: [Necklace], judged: [Catch?], granted: [Int], seconds: F64) {
   for edit callout in @callouts { callout.age += seconds }
   @callouts.retain(callout => callout.age < callout_seconds)
-  outcomes = news.outcomes(necklaces, judged)
-  for item in news.news_between(@announced else outcomes, outcomes) {
-    @callouts.push(Callout { news: item, at: spot_of(necklaces[item.necklace].cord.middle()) })
+  now = Standing { outcomes: news.outcomes(necklaces, judged), granted }
+  before = @announced else now
+
+  // A catch counts as newer than the wish that it grants, so its words keep their place.
+  items = news.wish_news_between(before.granted, now.granted)
+    + news.news_between(before.outcomes, now.outcomes)
+  for item in items {
+    @callouts.push(Callout { news: item, at: place_of(item.subject, necklaces) })
     cues.announce(item.event)
     if item.sentence() is some(sentence) { @message = sentence }
   }
 
-  @announced = outcomes
+  @announced = now
+}
+
+// Words show some way above their place. A balcony's are on its frieze, clear of its sign and
+// beads.
+fn place_of(subject: Subject, necklaces: [Necklace]) -> Spot {
+  match subject {
+    :necklace(i) => spot_of(necklaces[i].cord.middle())
+    :balcony(i) => {
+      railing = street.balconies[i].railing
+      Spot { x: (railing.left + railing.right) / 2.0, y: railing.rail + 175.0 }
+    }
+  }
 }
 
 // Moves the words to where they can be read. The pen has to be looking through the camera.

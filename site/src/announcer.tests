@@ -1,5 +1,5 @@
-import test_tabs { css }
-import ./rides { Ride, start_ride }
+import test_tabs { BrowserTab, css, wait }
+import ./rides { Ride, open_title, start_ride }
 
 with test_tabs
 
@@ -129,4 +129,92 @@ test "the words for an older catch make way for the newest" {
   }
 
   expect lines[1].bottom == 324
+}
+
+// The least box round some words of this color in a part of the window, if there are any.
+fn words_in(tab: BrowserTab, ink: (Int, Int, Int), part: Line) -> Line? {
+  var found: Line? = none
+  for y in part.top..part.bottom by 4 {
+    for x in part.left..part.right by 3 {
+      color = tab.color_at(css("canvas"), F64(x), F64(y))
+      if (color.r, color.g, color.b) != ink { continue }
+      line = found else Line { left: x, right: x, top: y, bottom: y }
+      found = Line { ..line, left: min(line.left, x), right: max(line.right, x), bottom: y }
+    }
+  }
+
+  found
+}
+
+const granted_ink = (93, 240, 172)
+const lost_ink = (255, 157, 157)
+
+// Where the first balcony's wish is announced.
+fn frieze_of(ride: Ride) -> Line {
+  middle = ride.across(570.0).to_int_clamped()
+  Line { left: max(middle - 130, 0), right: max(middle + 130, 260), top: 444, bottom: 504 }
+}
+
+test "the last post's ringer and the wish that it grants are both announced, apart" {
+  set_time_limit(120s)
+  var ride = start_ride()
+  ride.tab.set_reduced_motion(true)
+  for x in [470.0, 470.0, 570.0] { ride.throw_at(x, 365.0) }
+  ride.pass(3.0)
+  expect (ride.standing(), ride.sign()) == (["300", "0"], "plain")
+  ride.throw_at(670.0, 365.0)
+  ride.pass(2.2)
+  expect ride.standing() == ["400", "1"]
+  wish = words_in(ride.tab, granted_ink, frieze_of(ride)) else panic("no wish is announced")
+  expect F64(wish.left + wish.right).is_near(2.0 * ride.across(570.0), 30.0)
+  post = ride.across(670.0).to_int_clamped()
+  ringer = words_in(ride.tab, (255, 201, 51), Line {
+    left: post - 130,
+    right: post + 130,
+    top: 290,
+    bottom: 334,
+  }) else panic("no ringer is announced")
+
+  expect is_one_ringer(ringer) and ringer.bottom + 20 < wish.top
+  ride.pass(2.0)
+  expect ride.sign() == "gold, with a tick"
+  expect words_in(ride.tab, granted_ink, frieze_of(ride)) is none
+}
+
+test "a wish is lost with its drape, and can be granted again" {
+  set_time_limit(120s)
+  var ride = start_ride(night: "Sunday")
+  ride.throw_at(670.0, 365.0)
+  ride.pass(3.0)
+  expect ride.standing() == ["100", "0"]
+  ride.skip_to_end()
+  ride.again("Ride again")
+  for x in [670.0, 620.0] { ride.throw_at(x, 365.0) }
+  ride.pass(3.0)
+  expect (ride.standing(), ride.sign()) == (["125", "1"], "gold, with a tick")
+
+  ride.throw_at(620.0, 445.0)
+  while ride.standing()[1] == "1" and ride.seconds < 10.0 { ride.pass(0.1) }
+  ride.pass(0.3)
+  expect words_in(ride.tab, lost_ink, frieze_of(ride)) is not none
+  ride.pass(10.0 - ride.seconds)
+  expect (ride.standing(), ride.sign()) == (["100", "0"], "plain")
+
+  // The balcony's middle has left the window by now, but its words haven't.
+  ride.throw_at(720.0, 365.0)
+  ride.pass(2.2)
+  expect ride.standing() == ["125", "1"]
+  wish = words_in(ride.tab, granted_ink, frieze_of(ride)) else panic("no wish is announced")
+  expect 0 < wish.left < 20 and wish.right > 140
+}
+
+test "choosing a night on the title screen announces no wish" {
+  set_time_limit(120s)
+  tab = open_title()
+
+  // The rehearsal has a purple necklace on the first balcony, whose middle is at about 395.
+  tab.click("Lundi Gras")
+  wait(300ms)
+  expect rides.sign_at(tab, 395.0, 304.0) == "gold, with a tick"
+  expect words_in(tab, granted_ink, Line { left: 270, right: 530, top: 444, bottom: 504 }) is none
 }

@@ -75,11 +75,15 @@ pub fn advance(seconds: F64) {
   }
 
   if not @is_calm { @seconds += seconds }
-  announcer.keep_up(@parade.thrown, @catches, seconds)
+  announcer.keep_up(@parade.thrown, @catches, @granted, seconds)
 }
 
 fn rehearse(seconds: F64) {
-  if @parade.is_over() { @parade = Parade() }
+  if @parade.is_over() {
+    @parade = Parade()
+    announcer.start_over()
+  }
+
   rehearsal.advance(edit @parade, seconds)
 }
 
@@ -94,7 +98,11 @@ fn ride(seconds: F64) {
 
 // A ride keeps its night from start to finish.
 pub fn choose_night(night: Night) {
-  if @screen == :title { @night = night }
+  if @screen != :title { return }
+  @night = night
+
+  // The rehearsal meets other wishes now, but that isn't news.
+  announcer.start_over()
 }
 
 pub fn start() {

@@ -20,6 +20,12 @@ pub fn start_ride(is_touch: Bool = false, night: Str? = none) -> Ride {
   Ride { tab }
 }
 
+// Presses a button that starts a new ride.
+pub fn Ride.again(edit self, button: Str) {
+  @tab.click(button)
+  @seconds = 0.0
+}
+
 pub fn Ride.pass(edit self, seconds: F64) {
   wait(Duration.from_ms((seconds * 1000.0).to_int_clamped()))
   @seconds += seconds
@@ -56,7 +62,7 @@ pub fn Ride.standing(self) -> List<Text> { @tab.texts(css(".hud .score dd, .hud 
 
 // How the sign looks whose middle is at this place in the window.
 pub fn sign_at(tab: BrowserTab, x: F64, y: F64) -> Text {
-  board = tab.color_at(css("canvas"), x - 85.0, y - 17.0)
+  board = tab.color_at(css("canvas"), x + 100.0, y - 17.0)
   has_tick = [114.0, 122.0, 130.0].any(off => {
     badge = tab.color_at(css("canvas"), x + off, y - 9.0)
     (badge.r, badge.g, badge.b) == (11, 122, 69)

@@ -1,4 +1,4 @@
-// The things that celebrate a catch, or point out a chance of one.
+// The things that celebrate a catch or a wish, or point out a chance of a catch.
 import browser
 import math { tau }
 import ../rules/camera { Spot }
@@ -28,7 +28,7 @@ pub fn cheer_on(balcony: Int, callouts: [Callout]) -> F64 {
 fn Callout.baseline(self) -> F64 { @at.y - 66.0 - 26.0 * (@age / callout_seconds).sqrt() }
 
 fn Callout.font(self, growth: F64) -> Text {
-  size = (if @news.points >= 50 { 27.0 } else { 19.0 }) * growth
+  size = (if @news.points >= 50 or @news.subject is :balcony(_) { 27.0 } else { 19.0 }) * growth
   "italic 700 {size.to_fixed(0)}px Georgia, serif"
 }
 
@@ -71,7 +71,12 @@ pub fn draw_callout(pen: Pen, callout: Callout) {
   pen.stroke_style = colors.night
   pen.line_width = outline_width
   pen.stroke_text(callout.news.headline(), x, y)
-  pen.fill_style = if callout.news.points > 0 { colors.gold } else { "#e3d5f5" }
+  pen.fill_style = match callout.news.event {
+    :wish_granted => "#5df0ac"
+    :wish_lost => "#ff9d9d"
+    else => if callout.news.points > 0 { colors.gold } else { "#e3d5f5" }
+  }
+
   pen.fill_text(callout.news.headline(), x, y)
   pen.global_alpha = 1
 }

@@ -5,7 +5,12 @@ fn rows(top: F64, bottom: F64) -> Area {
 }
 
 fn ringer_on(balcony: Int) -> Callout {
-  news = News { necklace: 0, event: :caught(Catch { kind: :ringer, balcony }), points: 100 }
+  news = News {
+    subject: :necklace(0),
+    event: :caught(Catch { kind: :ringer, balcony }),
+    points: 100,
+  }
+
   Callout { news, at: Spot { x: 50.0, y: 0.0 } }
 }
 

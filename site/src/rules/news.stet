@@ -1,4 +1,4 @@
-// What has just happened to the necklaces, and what to tell the player about it.
+// What has just happened to the necklaces and the wishes, and what to tell the player about it.
 import ./catches { Catch }
 import ./necklace { Necklace }
 import ./street
@@ -14,10 +14,13 @@ pub fn outcomes(necklaces: [Necklace], judged: [Catch?]) -> List<Outcome> {
   })
 }
 
-pub type Event = caught(Catch) | slipped(Catch) | missed
+pub type Event = caught(Catch) | slipped(Catch) | missed | wish_granted | wish_lost
 
-// `necklace` is its position among those thrown, and `points` is the change in the score.
-pub data News { necklace: Size, event: Event, points: Int }
+// A position among the necklaces that have been thrown, or among the street's balconies.
+pub type Subject = necklace(Size) | balcony(Int)
+
+// `points` is the change in the score.
+pub data News { subject: Subject, event: Event, points: Int }
 
 // `after` may have more necklaces than `before`.
 pub fn news_between(before: [Outcome], after: [Outcome]) -> List<News> {
@@ -25,13 +28,14 @@ pub fn news_between(before: [Outcome], after: [Outcome]) -> List<News> {
   for necklace, now in after {
     was = before.get(necklace) else :unsettled
     if now == was { continue }
+    subject = Subject.necklace(necklace)
     points = worth(now) - worth(was)
     match (was, now) {
       (:holding(_), :holding(_)) if points == 0 => continue
       (:holding(lost), _) if points < 0 =>
-        found.push(News { necklace, event: :slipped(lost), points })
-      (_, :holding(held)) => found.push(News { necklace, event: :caught(held), points })
-      (_, :missed) => found.push(News { necklace, event: :missed, points })
+        found.push(News { subject, event: :slipped(lost), points })
+      (_, :holding(held)) => found.push(News { subject, event: :caught(held), points })
+      (_, :missed) => found.push(News { subject, event: :missed, points })
       else => continue
     }
   }
@@ -43,7 +47,15 @@ fn worth(outcome: Outcome) -> Int {
   if outcome is :holding(held) { catches.points(held) } else { 0 }
 }
 
-// The few words that pop up beside the necklace.
+// `before` and `after` are the balconies whose wishes are granted.
+pub fn wish_news_between(before: [Int], after: [Int]) -> List<News> {
+  lost = before.filter(balcony => not after.has(balcony))
+  granted = after.filter(balcony => not before.has(balcony))
+  lost.map(balcony => News { subject: :balcony(balcony), event: :wish_lost, points: 0 })
+    + granted.map(balcony => News { subject: :balcony(balcony), event: :wish_granted, points: 0 })
+}
+
+// The few words that pop up beside the subject.
 pub fn News.headline(self) -> Text {
   match @event {
     :caught(held) => match held.kind {
@@ -53,10 +65,13 @@ pub fn News.headline(self) -> Text {
     }
     :slipped(_) => "Slipped −{-@points}"
     :missed => "Miss"
+    :wish_granted => "Wish granted!"
+    :wish_lost => "Wish lost"
   }
 }
 
-// A miss has none, so that the advice on the throw that missed stays up.
+// A miss has none, so that the advice on the throw that missed stays up. Nor has a wish, which
+// always comes with a catch or a slip.
 pub fn News.sentence(self) -> Text? {
   match @event {
     :caught(held) => {
@@ -68,7 +83,7 @@ pub fn News.sentence(self) -> Text? {
       }
     }
     :slipped(lost) => "A necklace slipped off at {street.balconies[lost.balcony].name}. Hang your chains from ringers."
-    :missed => none
+    :missed | :wish_granted | :wish_lost => none
   }
 }
 

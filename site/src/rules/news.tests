@@ -22,6 +22,12 @@ test "a ringer isn't news again when the chain above it lets go" {
   expect headlines([in_chain], [ringer]).is_empty()
 }
 
+test "a wish is news once each time that it's granted or lost, and pays nothing" {
+  expect wish_news_between([0, 3], [0, 3]).is_empty()
+  expect wish_news_between([0, 3], [3, 5]).map(news => (news.subject, news.headline(), news.points))
+    == [(Subject.balcony(0), "Wish lost", 0), (Subject.balcony(5), "Wish granted!", 0)]
+}
+
 type Fate = unsettled | missed | ringer | drape | link
 
 table outcome_of(fate: Fate) -> Outcome {
