@@ -179,6 +179,13 @@ test "the last post's ringer and the wish that it grants are both announced, apa
   ride.pass(2.0)
   expect ride.sign() == "gold, with a tick"
   expect words_in(ride.tab, granted_ink, frieze_of(ride)) is none
+
+  ride.skip_to_end()
+  expect ride.tab.texts(css("dialog .night, dialog h2, dialog .wishes"))
+    == ["Friday", "Sidewalk Sprinkler", "1 of 14 wishes"]
+  ride.tab.click("Stroll back down the street")
+  expect ride.tab.texts(css(".guide p")) == ["4 ringers · 400 points", "Every post! · Granted"]
+  expect ride.tab.is_disabled("Previous balcony") and ride.tab.is_disabled("Next balcony")
 }
 
 test "a wish is lost with its drape, and can be granted again" {

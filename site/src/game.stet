@@ -112,6 +112,11 @@ pub fn start() {
   speaker.wake()
 }
 
+pub fn start_next_night() {
+  @night = @night.next()
+  start()
+}
+
 pub fn pause() {
   if @screen == :riding { @screen = :paused }
 }

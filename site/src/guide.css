@@ -41,6 +41,9 @@ h2 {
 
 .guide p { margin: 0; font-size: 0.85rem; text-wrap: balance; }
 
+.wish b { color: var(--faint); font-weight: 400; }
+.wish b.granted { color: var(--gold); font-weight: 700; }
+
 nav {
   grid-column: 1 / -1;
   display: grid;

@@ -3,6 +3,7 @@ import icons { Icon }
 import ./game
 import ./rules/street
 import ./rules/tally { tally_on }
+import ./rules/wishes { wish_of }
 import ./stage { save_picture }
 import ./stroll
 
@@ -49,6 +50,13 @@ view Caption() {
     here = tally_on(balcony, game.catches)
     <h2>{street.balconies[balcony].name}</h2>
     <p>"{here.in_words()} · {here.score.with_commas()} points"</p>
+    is_granted = game.granted.has(balcony)
+    <p class="wish">
+      <i>{wish_of(game.night, balcony).words}</i> " · "
+      <b class.granted={is_granted}>
+        if is_granted { "Granted" } else { "Not granted" }
+      </b>
+    </p>
   } else {
     <h2>"Not a bead in sight"</h2>
     <p>"Nothing caught this time. Drag to look around, or ride again."</p>

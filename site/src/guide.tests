@@ -5,8 +5,13 @@ with test_tabs
 
 fn caption(ride: Ride) -> List<Text> { ride.tab.texts(css(".guide h2, .guide p")) }
 
-const cafe: List<Text> = ["Café Lagniappe", "3 ringers, 1 link, 3 drapes · 425 points"]
-const hotel: List<Text> = ["Hotel Magnolia", "1 ringer · 100 points"]
+const cafe: List<Text> = [
+  "Café Lagniappe",
+  "3 ringers, 1 link, 3 drapes · 425 points",
+  "Every post! · Granted",
+]
+
+const hotel: List<Text> = ["Hotel Magnolia", "1 ringer · 100 points", "A chain of 3! · Not granted"]
 
 // Whether there's a pink bead where the hotel's ringer hangs, with the hotel in the
 // middle.
@@ -21,6 +26,7 @@ test "the results add up the ride, and the tour shows each decorated balcony wit
   set_time_limit(120s)
   ride = decorated_ride()
   expect ride.tab.texts(css("dialog h2, dialog .score")) == ["Sidewalk Sprinkler", "525 points"]
+  expect ride.tab.texts(css("dialog .night, dialog .wishes")) == ["Friday", "1 of 14 wishes"]
   expect ride.tab.texts(css("dialog dd")) == ["4", "1", "3", "2", "2 of 14"]
 
   ride.tab.click("Stroll back down the street")
@@ -38,6 +44,22 @@ test "the results add up the ride, and the tour shows each decorated balcony wit
   expect ride.tab.texts(css(".total")) == ["525 points"]
   ride.tab.click(css(".total"))
   expect ride.tab.is_visible("Sidewalk Sprinkler")
+}
+
+test "a caption says whether the balcony had its wish on that night" {
+  set_time_limit(120s)
+  (night, wish) =
+    each(("Friday", "Every post! · Not granted"), ("Saturday", "A chain of 3! · Granted"))
+  var ride = start_ride(night: night)
+  ride.throw_chain_of_three()
+  ride.skip_to_end()
+  ride.tab.click("Stroll back down the street")
+  expect caption(ride) == ["Café Lagniappe", "1 ringer, 2 links · 250 points", wish]
+
+  // The tour's own button keeps the night too.
+  ride.again("Ride again")
+  ride.skip_to_end()
+  expect ride.tab.texts(css("dialog .night, dialog .wishes")) == [night, "0 of 14 wishes"]
 }
 
 test "the street can be dragged or scrolled, and nothing is thrown" {
@@ -74,7 +96,7 @@ fn tour_of_cornet(rings_top_floor: Bool) -> Ride {
   ride.skip_to_end()
   ride.tab.click("Stroll back down the street")
   wait(2s)
-  expect caption(ride) == [zelie, "1 ringer · 100 points"]
+  expect caption(ride) == [zelie, "1 ringer · 100 points", "Every post! · Granted"]
   ride
 }
 

@@ -1,4 +1,6 @@
-.panel { width: 27rem; }
+dialog.panel { grid-template-columns: 1fr 1fr; width: 27rem; }
+
+p, h2, dl, .totals, .gilt { grid-column: 1 / -1; }
 
 /* The panel only holds the focus while its buttons wait. */
 .panel:focus-visible { outline: none; }
@@ -10,10 +12,15 @@
 
 .best.new { color: #5df0ac; font-weight: 600; }
 
-.score { color: var(--cream); }
+.night { color: var(--cream); }
 
-.score b {
-  font: 700 3.2rem/1 var(--font-heading);
+.totals { display: flex; justify-content: space-evenly; gap: 1rem; }
+.totals p { margin: 0; color: var(--cream); }
+
+.totals b {
+  display: block;
+  white-space: nowrap;
+  font: 700 min(2.6rem, 8.5vw)/1 var(--font-heading);
   font-variant-numeric: lining-nums;
 }
 
@@ -31,13 +38,13 @@ dd { margin: 0; font: 700 1.3rem var(--font-heading); }
 
 @media (max-height: 460px) {
   dialog.panel {
-    grid-template-columns: 3fr 2fr;
-    gap: 0.5rem;
-    width: 30rem;
+    grid-template-columns: auto auto auto;
+    gap: 0.4rem;
+    width: 34rem;
     padding: 0.9rem 1.2rem;
   }
 
-  p, h2, dl { grid-column: 1 / -1; }
-  .score b { font-size: 2.2rem; }
+  .gilt { grid-column: auto; }
+  .totals b { display: inline; font-size: 1.8rem; }
   dl { padding-block: 0.3rem; }
 }

@@ -17,9 +17,12 @@ pub view Results() {
     on.close={if not grace.is_waiting { game.start_tour() }}
     on.keydown={controls.ignore_repeat(event)}
   >
-    <p class="crowned">"The street names you"</p>
-    <h2>{title_for(@total.score)}</h2>
-    <p class="score"><b>{@total.score.with_commas()}</b> " points"</p>
+    <p class="crowned"><b class="night">{game.night.label}</b> " · The street names you"</p>
+    <h2>{title_for(@total.score, game.granted.size)}</h2>
+    <div class="totals">
+      <p class="wishes"><b>"{game.granted.size} of {street.balconies.size}"</b> " wishes"</p>
+      <p class="score"><b>{@total.score.with_commas()}</b> " points"</p>
+    </div>
     if best.is_new {
       <p class="best new">"Your best ride yet!"</p>
     } else if best.score > 0 {
@@ -43,5 +46,6 @@ pub view Results() {
       "Stroll back down the street"
     </button>
     <button disabled={grace.is_waiting} on.click={game.start()}>"Ride again"</button>
+    <button disabled={grace.is_waiting} on.click={game.start_next_night()}>"Next night"</button>
   </dialog.Dialog>
 }

@@ -72,8 +72,39 @@ test "on a phone, the results take no tap at first" {
   expect ride.figures() == ["0", "36"]
 }
 
+test "three wishes make a Friend of the Krewe, and Friday is the next night after Mardi Gras" {
+  set_time_limit(120s)
+  var ride = start_ride(night: "Mardi Gras")
+  ride.throw_at(670.0, 365.0)
+  ride.pass(2.0)
+  ride.throw_at(670.0, 445.0)
+  ride.pass(3.0)
+  expect ride.standing() == ["150", "0"]
+  for (x, y) in [(520.0, 365.0), (910.0, 155.0), (1090.0, 155.0)] { ride.throw_at(x, y) }
+  ride.pass(4.0)
+  expect ride.standing() == ["375", "2"]
+  for y in [365.0, 445.0, 535.0] {
+    if y > 365.0 { ride.pass(2.0) }
+    ride.throw_at(1460.0, y)
+  }
+
+  skip_to_results(ride.tab)
+  wait(900ms)
+  click = Press.pointer(:mouse, :next_button)
+  press_down(ride.tab, click, places_of_targets(ride.tab))
+  let_go(ride.tab, click)
+  expect ride.tab.texts(css("dialog .night, dialog h2, dialog .totals p"))
+    == ["Mardi Gras", "Friend of the Krewe", "3 of 14 wishes", "625 points"]
+  expect ride.tab.texts(css("dialog button")) == [stroll, "Ride again", "Next night"]
+  wait(1100ms)
+  ride.tab.click("Next night")
+  expect ride.tab.texts(css(".hud dd")) == ["0", "36", "0"]
+  skip_to_results(ride.tab)
+  expect ride.tab.texts(css("dialog .night")) == ["Friday"]
+}
+
 type Device = mouse | finger
-type Target = stroll_button | ride_button | outside
+type Target = stroll_button | ride_button | next_button | outside
 type Press = key(Text) | pointer(Device, Target)
 
 // When a press begins. One that's `before` the results is held from the ride.
@@ -155,14 +186,16 @@ test "any press does nothing if it begins before the wait is over, and works if 
 
     wait(1400ms)
     if start == :at_last_moment { press_down(tab, press, places) }
-    expect tab.is_disabled(stroll) and tab.is_disabled("Ride again")
+    expect tab.is_disabled(stroll)
+      and tab.is_disabled("Ride again")
+      and tab.is_disabled("Next night")
     wait(100ms)
     let_go_late(tab, press)
-    expect tab.is_focused(stroll) and tab.is_enabled("Ride again")
+    expect tab.is_focused(stroll) and tab.is_enabled("Ride again") and tab.is_enabled("Next night")
 
     press_down(tab, press, places)
     let_go(tab, press)
-    if press is not :pointer(_, :ride_button) {
+    if press is not :pointer(_, :ride_button | :next_button) {
       expect shows_tour(tab)
       tab.click("Ride again")
     }

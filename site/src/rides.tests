@@ -54,6 +54,14 @@ pub fn Ride.throw_at(edit self, x: F64, y: F64) {
   @tab.pointer_up()
 }
 
+// Makes a chain of three on the first balcony, for 250 points.
+pub fn Ride.throw_chain_of_three(edit self) {
+  for y in [365.0, 445.0, 535.0] {
+    @throw_at(670.0, y)
+    @pass(3.0)
+  }
+}
+
 // The score, and the necklaces that are left.
 pub fn Ride.figures(self) -> List<Text> { @tab.texts(css(".hud .score dd, .hud .left dd")) }
 

@@ -64,13 +64,13 @@ pub spec fn are_along_street(balconies: [Int]) -> Bool {
     and every i in 1..balconies.size { balconies[i - 1] < balconies[i] }
 }
 
-pub table title_for(score: Int) -> Str {
-  ..=0        => "Just Along for the Ride"
-  1..=599     => "Sidewalk Sprinkler"
-  600..=1499  => "Friend of the Krewe"
-  1500..=2499 => "Balcony Charmer"
-  2500..=3499 => "Captain of the Krewe"
-  else        => "Monarch of Carnival"
+pub table title_for(score: Int, wishes: Int) -> Str {
+  ..=0 | _      => "Just Along for the Ride"
+  _    | ..=2   => "Sidewalk Sprinkler"
+  _    | 3..=5  => "Friend of the Krewe"
+  _    | 6..=8  => "Balcony Charmer"
+  _    | 9..=11 => "Captain of the Krewe"
+  _    | _      => "Monarch of Carnival"
 }
 
 // Such as "2 ringers, 1 link".

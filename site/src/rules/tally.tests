@@ -27,13 +27,17 @@ test "a tally's words leave out the kinds that there are none of" {
   expect tally_on(4, judged).in_words() == "1 ringer, 2 links"
 }
 
-test "a higher score earns a grander title" {
-  expect [0, 25, 600, 1500, 2500, 3500].map(score => title_for(score)) == [
-    "Just Along for the Ride",
-    "Sidewalk Sprinkler",
-    "Friend of the Krewe",
-    "Balcony Charmer",
-    "Captain of the Krewe",
-    "Monarch of Carnival",
-  ]
+test "more wishes earn a grander title, whatever the score, unless there's none" {
+  expect title_for(0, 0) == "Just Along for the Ride"
+  for (fewest, title) in [
+    (0, "Sidewalk Sprinkler"),
+    (3, "Friend of the Krewe"),
+    (6, "Balcony Charmer"),
+    (9, "Captain of the Krewe"),
+    (12, "Monarch of Carnival"),
+  ] {
+    for wishes in fewest..fewest + 3 {
+      expect title_for(25, wishes) == title and title_for(3600, wishes) == title
+    }
+  }
 }
