@@ -1,5 +1,6 @@
 import test_tabs { BrowserTab, becomes_true, css, open_tab, role, wait }
 import ./rides { start_ride }
+import ./rules/wishes { Night }
 
 with test_tabs
 
@@ -117,6 +118,13 @@ test "every screen's controls fit a small phone, either way up" {
   tab = open_tab("/")
   tab.set_frame_rate(4)
   tab.resize(width, height)
+
+  // Records make the title and the results as long as they can be.
+  records = Night.all.map(night => `["` + night.name + `",{"wishes":14,"score":4800}]`).join(",")
+  tab.store(:local, "night-records", `{"by_night":[` + records + "]}")
+  tab.store(:local, "best-score", "4800")
+  expect tab.count(css(".nights small", text: "14 wishes 4,800 points")) == 5
+  expect not tab.overflows_horizontally(css(".title, .nights label"))
   for step in [
     "Start the parade",
     "Pause",

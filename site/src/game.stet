@@ -5,6 +5,7 @@ import ./grace
 import ./rules/camera { Camera, Viewport }
 import ./rules/news
 import ./rules/parade { Parade }
+import ./rules/records { Record }
 import ./rules/rehearsal
 import ./rules/tally { tally_of }
 import ./rules/vector { Vector }
@@ -91,6 +92,7 @@ fn ride(seconds: F64) {
   @parade.advance(seconds)
   if @parade.is_over() {
     best.record(@tally.score)
+    best.enter(@night, Record { wishes: @granted.size, score: @tally.score })
     grace.begin()
     show_results()
   }

@@ -1,16 +1,17 @@
 dialog.panel { grid-template-columns: 1fr 1fr; width: 27rem; }
 
-p, h2, dl, .totals, .gilt { grid-column: 1 / -1; }
+p, h2, dl, .totals, .bests, .gilt { grid-column: 1 / -1; }
 
 /* The panel only holds the focus while its buttons wait. */
 .panel:focus-visible { outline: none; }
 
-.crowned, .best {
+.crowned, .record, .best {
   color: var(--faint);
   font-size: 0.85rem;
 }
 
-.best.new { color: #5df0ac; font-weight: 600; }
+.bests p { margin: 0; text-wrap: balance; }
+.bests .new { color: #5df0ac; font-weight: 600; }
 
 .night { color: var(--cream); }
 

@@ -23,11 +23,14 @@ pub view Results() {
       <p class="wishes"><b>"{game.granted.size} of {street.balconies.size}"</b> " wishes"</p>
       <p class="score"><b>{@total.score.with_commas()}</b> " points"</p>
     </div>
-    if best.is_new {
-      <p class="best new">"Your best ride yet!"</p>
-    } else if best.score > 0 {
-      <p class="best">"Your best is {best.score.with_commas()}."</p>
-    }
+    <div class="bests">
+      <NightRecord/>
+      if best.is_new {
+        <p class="best new">"Your best ride yet!"</p>
+      } else if best.score > 0 {
+        <p class="best">"Your best is {best.score.with_commas()}."</p>
+      }
+    </div>
     <dl>
       <div><dt>"Ringers"</dt><dd>"{@total.ringers}"</dd></div>
       <div><dt>"Links"</dt><dd>"{@total.links}"</dd></div>
@@ -48,4 +51,19 @@ pub view Results() {
     <button disabled={grace.is_waiting} on.click={game.start()}>"Ride again"</button>
     <button disabled={grace.is_waiting} on.click={game.start_next_night()}>"Next night"</button>
   </dialog.Dialog>
+}
+
+view NightRecord() {
+  night = game.night.label
+
+  if best.records.of(game.night) is some(record) {
+    words = "{record.wishes_in_words()} and {record.score_in_words()}"
+    if best.new_record == record {
+      <p class="record new">"A new record for {night}: {words}!"</p>
+    } else {
+      <p class="record">"The record for {night} is {words}."</p>
+    }
+  } else {
+    <p class="record">"{night} has no record yet."</p>
+  }
 }

@@ -77,7 +77,11 @@ pub fn sign_at(tab: BrowserTab, x: F64, y: F64) -> Text {
   })
 
   if board.r > 240 and board.g > 200 and board.b < 150 and has_tick { return "gold, with a tick" }
-  if board.r < 100 and board.g < 60 and board.b > 120 and not has_tick { "plain" } else { "neither" }
+  if board.r < 100 and board.g < 60 and board.b > 120 and not has_tick {
+    "plain"
+  } else {
+    "neither"
+  }
 }
 
 // The first balcony's sign.

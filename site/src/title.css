@@ -59,10 +59,7 @@ legend { margin: 0 0 0.5rem; padding: 0; font-size: 0.95rem; font-weight: 400; l
 .nights label {
   position: relative;
   flex: 1 1 30%;
-  display: grid;
-  grid-template-columns: 1fr;
-  align-content: center;
-  gap: 0;
+  display: block;
   min-height: 2.75rem;
   margin: 0;
   padding: 0.3rem 0.1rem;
@@ -75,6 +72,10 @@ legend { margin: 0 0 0.5rem; padding: 0; font-size: 0.95rem; font-weight: 400; l
   text-align: center;
   white-space: nowrap;
 }
+
+.nights small { display: block; margin: 0; color: var(--faint); font-size: 0.75rem; font-weight: 400; }
+.nights small span { display: block; }
+.nights label:has(:checked) small { color: var(--cream); }
 
 /* The radio button has no look of its own, and covers its whole tile. */
 .nights input {
@@ -108,7 +109,7 @@ legend { margin: 0 0 0.5rem; padding: 0; font-size: 0.95rem; font-weight: 400; l
   .keys { display: none; }
 }
 
-@media (max-width: 700px), (max-height: 720px) {
+@media (max-width: 700px), (max-height: 740px) {
   .title { gap: 0.6rem; padding: 1rem 1.2rem; }
   h1 { font-size: 2.1rem; }
   dl { padding-block: 0.4rem; }

@@ -48,9 +48,17 @@ view NightChoice(night: Night) {
       type="radio"
       name="night"
       aria-label={night.label}
+      aria-describedby="record-{night.name}"
       checked={game.night == night}
       on.change={game.choose_night(night)}
     />
     <span>{night.label}</span>
+    <small id="record-{night.name}">
+      if best.records.of(night) is some(record) {
+        <span>{record.wishes_in_words()}</span> " " <span>{record.score_in_words()}</span>
+      } else {
+        "No record"
+      }
+    </small>
   </label>
 }
