@@ -105,3 +105,51 @@ test "a necklace that's round a post and in a chain counts as the kind that it s
   expect met(necklaces, [none, ringer, ringer, Catch { kind: :link, balcony: 1, above: 3 }])
     .is_empty()
 }
+
+// Waits for the aim to come into a window that's 1000 wide, and for the loop to open.
+fn throw_well(edit parade: Parade, aim: Vector) {
+  while aim.x > parade.float_x + 700.0 { parade.advance(0.1) }
+  expect aim.x > parade.float_x - 300.0 and parade.can_twirl()
+  parade.start_twirling()
+  while parade.twirl?.stage() != :open { parade.advance(0.02) }
+  parade.advance(0.1)
+  parade.release(aim)
+}
+
+// This aims a little above the tail. A loop that's aimed right at a low one can miss it.
+fn add_link(edit parade: Parade) {
+  while not parade.thrown.all(necklace => necklace.is_still()) { parade.advance(0.1) }
+  tail = parade.safe_tails().last() else panic("there's no tail")
+  throw_well(edit parade, tail - Vector { y: 15.0 })
+}
+
+fn play_for(edit parade: Parade, wish: Wish, railing: ironwork.Railing) {
+  posts = railing.posts.map(x => Vector { x, y: railing.rail - 25.0 })
+  bare_rail = posts[0] + Vector { x: 55.0 }
+  match wish {
+    :every_post => for post in posts { throw_well(edit parade, post) }
+    :chain_of_three => {
+      throw_well(edit parade, posts[0])
+      for _ in 0..2 { add_link(edit parade) }
+    }
+    :over_the_rail => throw_well(edit parade, bare_rail)
+    :something_purple => loop {
+      throw_well(edit parade, posts[0])
+      if parade.thrown[parade.thrown.size - 1].beads.any(bead => bead.color == :purple) { return }
+    }
+    :one_of_each => {
+      throw_well(edit parade, posts[0])
+      add_link(edit parade)
+      throw_well(edit parade, bare_rail)
+    }
+  }
+}
+
+test "a good rider has the time and the necklaces for all fourteen wishes, on any night" {
+  set_time_limit(120s)
+  night = each(Night.all)
+  var parade = Parade()
+  for i, balcony in street.balconies { play_for(edit parade, wish_of(night, i), balcony.railing) }
+  while not parade.is_over() { parade.advance(0.1) }
+  expect granted(night, parade.thrown, parade.catches()) == List.filled_by(14, i => Int(i))
+}
