@@ -57,10 +57,16 @@ It's written in Stet, whose pages are experimental. It has only been tried in Ch
 - Only tested: that a real throw is caught by a rail just when it comes to rest on it, exactly where the string crosses between two beads, when a falling loop hooks on or is dropped, and that every necklace does come to rest, so that the ride ends.
 
 **A wish counts as granted just while its balcony's scoring necklaces meet it, and the sign, figures, results and tour agree.** It's lost if a necklace that it needs slips off, and can be granted again. A granted sign is gold and has a tick. No sign hides a post, a necklace or another sign.
+- Proved: the wishes go along the street and from night to night in the order above. Given the necklaces and their catches, a balcony is listed as granted just when they meet its row of the table, and at most once. A balcony that holds nothing never is.
+- Proved: a sign that's painted is given its own balcony's wish, and is told that it's granted just when it's on the picture's list. The signs are painted before any necklace or post.
+- Only tested: that the signs, figures, results and tour all use that one list, the titles, how a sign looks and that it's clear of the others, that a grant or a loss is announced, and that one ride can grant all 14 wishes on each night. A saved picture is a copy of the canvas, and the tests look for the signs on the canvas only.
 
 **A night's record is one real ride of that night, and only a better ride replaces it.** It's the finished ride with the most wishes, and of those the highest score. A skipped ride is finished. A tie, an abandoned ride, a ride with no points and the title screen's own ride set no record. The best score is separate, and is across all nights.
+- Proved: a ride that's entered for a night replaces its record, whole, just when it has points and either there's no record or it's better. No other night's record changes.
+- Only tested: that just the player's finished rides are entered, for the right night and with the right figures, that records are saved and shown, and that another tab's aren't overwritten. Two tabs that finish within a few milliseconds could still lose one.
 
-**Every throw lands and scores the same on every night.**
+**Every throw lands and scores the same on every night.** The physics and the scoring are never told which night it is.
+- Only tested: that one chain scores the same on two nights.
 
 **A stray press never closes the results or starts a new ride.** When a ride ends, also by "Skip to the end", the results take no press for 1.5 seconds, and their buttons are dimmed. A press that begins before then does nothing, however late it's let go. Then "Stroll back down the street" has the focus. Results that are opened again from the tour have no wait.
 - Only tested: that early presses do nothing and later ones work, with Space, Enter and Escape, and with the mouse and a finger on each button and outside the panel.
@@ -84,6 +90,10 @@ It's also proved that throwing, moving the parade on and judging the catches nev
 - A necklace on a balcony's floor is a miss, and earns no stop on the tour.
 - A necklace that has settled stays put until another pulls on it, even if it's barely holding on.
 - Any number of ringers can share a post. Necklaces meet only where one hooks another, and otherwise pass through each other.
+- For "A chain of 3!", the necklaces above may score on another balcony, and the one below them may score as a ringer.
+- A chain from a top floor hangs in front of the sign below it, and a catch's words can cover part of a sign for a moment.
+- A catch's words count as newer than those of the wish that it grants, so the wish's make way. A wish doesn't change the line of advice, and losing one has no sound but the slip's.
+- The title screen's signs show the chosen night. Choosing one announces nothing.
 - The loop opens and shuts faster as the street goes on. The street is the same on every ride, apart from its wishes.
 - Only the best score, the nights' records and whether the sound is on outlast a reload. They're kept in the browser.
 - The keyboard moves the tour from stop to stop only.
@@ -93,8 +103,8 @@ It's also proved that throwing, moving the parade on and judging the catches nev
 
 ## The code
 
-- site/src/rules/ has the street, the physics and the scoring, with no vars or views. The beads move in three dimensions. Start with parade.stet, catches.stet and ironwork.stet.
+- site/src/rules/ has the street, the physics, the scoring, the wishes and the records, with no vars or views. The beads move in three dimensions. Start with parade.stet, catches.stet, ironwork.stet and wishes.stet.
 - site/src/paint/ draws the picture, and site/src/sound/ makes the music. There are no recordings, and the only picture file is the icon.
 - The files in site/src/ itself have the state, the controls and the screens.
 
-It uses Stet's look, icons, dialog, shortcuts and extra/gestures. It leaves out extra/zoomable, which pans a picture of fixed size, since the street is redrawn through a moving camera, and toasts, since a catch is announced beside its necklace. The arrows and Space don't go through shortcuts, which doesn't report a key being let go.
+It uses Stet's look, icons, dialog, shortcuts and extra/gestures. It leaves out extra/zoomable, which pans a picture of fixed size, since the street is redrawn through a moving camera, and toasts, since a catch is announced beside its necklace. The nights are radio buttons and not tabs, since they have no panels. The arrows and Space don't go through shortcuts, which doesn't report a key being let go.
