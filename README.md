@@ -2,7 +2,7 @@
 
 A game on a 2D canvas. You ride a carnival float down a street of iron balconies, with 36 necklaces to throw.
 
-**Point** at a gold-tipped post, **press and hold** to twirl, and **let go** when the loop opens and the sight turns gold. With a keyboard, the arrows aim, Space twirls, P or Escape pauses, and M turns the sound on or off. At the end of the street, drag, scroll or step back through every balcony that you decorated, and save a picture.
+**Point** at a gold-tipped post, **press and hold** to twirl, and **let go** when the loop opens and the sight turns gold. With a keyboard, the arrows aim, Space twirls, V asks for a purple necklace, P or Escape pauses, and M turns the sound on or off. At the end of the street, drag, scroll or step back through every balcony that you decorated, and save a picture.
 
 | Catch | What it is | Points |
 |-|-|-|
@@ -19,6 +19,8 @@ Each balcony has a sign with a wish on it. Only the necklaces that score on that
 | 3 | Over the rail! | There's a drape |
 | 4 | Something purple! | A necklace has at least one purple bead |
 | 5 | One of each! | There's a ringer, a link and a drape |
+
+The necklaces come in a queue that repeats these nine: carnival (purple, green, gold and pearl), gold, green, pink, purple-and-gold, aqua, ruby, pearl, and green-gold-purple. During a ride, the "Purple" button or V puts one with a purple bead in the rider's hand, unless one is there already. The next purple one jumps the queue, the one that was held comes right after it, and the others follow as they would have. It's free, has no limit, and doesn't stop a ride from setting a record. A press does nothing during a twirl, while paused, or once the rider can throw no more. Every ride starts with the usual queue.
 
 There are five nights: Friday, Saturday, Sunday, Lundi Gras and Mardi Gras. The first balcony has wish 1 on Friday, wish 2 on Saturday, and so on. Each later balcony has the next wish, with 1 following 5. The page opens on Friday, and the title screen offers every night. "Ride again" and "Start over" keep the night, and "Next night" moves on, to Friday after Mardi Gras.
 
@@ -65,6 +67,8 @@ It's written in Stet, whose pages are experimental. It has only been tried in Ch
 - Proved: a ride that's entered for a night replaces its record, whole, just when it has points and either there's no record or it's better. No other night's record changes.
 - Only tested: that just the player's finished rides are entered, for the right night and with the right figures, that records are saved and shown, and that another tab's aren't overwritten. Two tabs that finish within a few milliseconds could still lose one.
 
+**Whenever a twirl could start, a press of "Purple" leaves the rider holding a purple necklace.** A press never costs or gains a throw, and never changes what's been thrown. A ride without a press has the usual queue.
+
 **Every throw lands and scores the same on every night.** The physics and the scoring are never told which night it is.
 - Only tested: that one chain scores the same on two nights.
 
@@ -93,6 +97,7 @@ It's also proved that throwing, moving the parade on and judging the catches nev
 - For "A chain of 3!", the necklaces above may score on another balcony, and the one below them may score as a ringer.
 - A chain from a top floor hangs in front of the sign below it, and a catch's words can cover part of a sign for a moment.
 - A catch's words count as newer than those of the wish that it grants, so the wish's make way. A wish doesn't change the line of advice, and losing one has no sound but the slip's.
+- The queue goes on past its 36th necklace, so purple never runs out, and all 36 throws can be purple.
 - The title screen's signs show the chosen night. Choosing one announces nothing.
 - The loop opens and shuts faster as the street goes on. The street is the same on every ride, apart from its wishes.
 - Only the best score, the nights' records and whether the sound is on outlast a reload. They're kept in the browser.
