@@ -35,6 +35,8 @@ pub fn strand(number: Size) -> List<Bead> {
   })
 }
 
+pub fn has_purple(beads: [Bead]) -> Bool { beads.any(bead => bead.color == :purple) }
+
 expect patterns.all(pattern => bead_count % pattern.size == 0)
 expect strand(3)[..3].map(bead => bead.color) == [:pink, :pearl, :pink]
 

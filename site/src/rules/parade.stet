@@ -2,6 +2,7 @@
 import ./beads { Bead }
 import ./catches { Catch }
 import ./necklace { Necklace }
+import ./queue { Queue }
 import ./street
 import ./tangle
 import ./twirl { Twirl }
@@ -22,21 +23,27 @@ const hurrying_speed = 1100.0
 const first_period = 1.3
 const last_period = 0.9
 
+// The queue begins with the necklaces that have been thrown, and the one in the hand is next.
 pub type Parade {
   pub readonly thrown: List<Necklace> = [],
   pub readonly twirl: Twirl? = none,
   pub readonly float_x: F64 = start,
+  queue: Queue = Queue(),
   speed: F64 = 0.0,
   has_retired: Bool = false,
   spare_seconds: F64 = 0.0,
 }
   // A necklace always has the beads that it was strung with, in the same order.
-  claim every i in 0..@thrown.size { @thrown[i].beads == beads.strand(i) }
+  claim every i in 0..@thrown.size { @thrown[i].beads == @queue.beads_at(i) }
   claim tangle.are_in_chains(@thrown)
   // The rider never throws, or twirls, a necklace that they haven't got.
   claim @thrown.size <= supply and (@twirl is none or @thrown.size < supply)
 
-pub fn Parade.new() -> Parade { Parade {} }
+pub fn Parade.new() -> Parade {
+  claim every position: Size { result.queue.beads_at(position) == beads.strand(position) }
+
+  Parade {}
+}
 
 pub fn Parade.necklaces_left(self) -> Int { supply - @thrown.size }
 
@@ -50,7 +57,7 @@ pub fn Parade.can_twirl(self) -> Bool {
 
 // The beads of the necklace that will be thrown next, if there's to be one.
 pub fn Parade.beads_in_hand(self) -> List<Bead>? {
-  if @can_twirl() or @twirl is not none { beads.strand(@thrown.size) } else { none }
+  if @can_twirl() or @twirl is not none { @queue.beads_at(@thrown.size) } else { none }
 }
 
 pub fn Parade.points_in_hand(self) -> List<Vector> {
@@ -59,8 +66,24 @@ pub fn Parade.points_in_hand(self) -> List<Vector> {
   (@twirl else Twirl {}).shape().map(point => point + @shoulder())
 }
 
+pub fn Parade.ask_for_purple(edit self) {
+  spec could_start_twirl = old (@twirl is none and @can_twirl())
+  claim if could_start_twirl { @holds_purple() }
+  claim if not could_start_twirl or old @holds_purple() { identical(self, old self) }
+
+  // It never costs or gains a throw, or changes what's been thrown.
+  claim identical(self, Parade { ..old self, queue: @queue })
+
+  if @twirl is none and @can_twirl() { @queue.bring_purple_to(@thrown.size) }
+}
+
+spec fn Parade.holds_purple(self) -> Bool {
+  @beads_in_hand() is some(held) and any bead in held { bead.color == :purple }
+}
+
 pub fn Parade.start_twirling(edit self) {
   claim identical(@thrown, old @thrown)
+  claim identical(@queue, old @queue)
 
   if @twirl is none and @can_twirl() {
     @twirl = Twirl { period: first_period + (last_period - first_period) * @progress() }
@@ -70,6 +93,7 @@ pub fn Parade.start_twirling(edit self) {
 // The rider keeps the necklace.
 pub fn Parade.stop_twirling(edit self) {
   claim @twirl is none and identical(@thrown, old @thrown)
+  claim identical(@queue, old @queue)
 
   @twirl = none
 }
@@ -86,17 +110,19 @@ pub fn Parade.release(edit self, aim: Vector) {
   }
 
   claim identical(@thrown[..old @thrown.size], old @thrown)
+  claim identical(@queue, old @queue)
   claim never panics
 
   whirl = @twirl else return
   target = Vector { x: aim.x, y: aim.y.clamp(highest_throw, street.ground) }
-  @thrown.push(Necklace(beads.strand(@thrown.size), @points_in_hand(), whirl.opening(), target))
+  @thrown.push(Necklace(@queue.beads_at(@thrown.size), @points_in_hand(), whirl.opening(), target))
   @twirl = none
 }
 
 // The rider throws no more, and the float goes straight to the end of the street.
 pub fn Parade.retire(edit self) {
   claim not @can_twirl() and @twirl is none and identical(@thrown, old @thrown)
+  claim identical(@queue, old @queue)
 
   @twirl = none
   @has_retired = true
@@ -105,6 +131,7 @@ pub fn Parade.retire(edit self) {
 // Time passes in ticks of one size, so that a throw lands the same way on any screen.
 pub fn Parade.advance(edit self, seconds: F64) {
   claim @thrown.size == old @thrown.size
+  claim identical(@queue, old @queue)
   claim never panics
 
   @roll(seconds)

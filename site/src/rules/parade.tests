@@ -114,3 +114,61 @@ test "the loop opens and shuts faster further down the street" {
   parade.start_twirling()
   expect (parade.twirl?.period else 0.0).is_near(1.1, 0.01)
 }
+
+fn toss(edit parade: Parade) {
+  parade.start_twirling()
+  parade.release(first_post)
+}
+
+// Plays a whole ride, with this many presses before each throw, beside a plain list of necklaces.
+fn expect_queue_as_listed(presses: [Int]) {
+  var parade = Parade(), to_come = List.filled_by(200, number => number)
+  for turn in 0..36 {
+    for _ in 0..presses[turn] {
+      purple = to_come.find_where(number => number % 9 is 0 | 4 | 8) else panic("too short a list")
+      jumper = to_come.remove(purple)
+      to_come.insert(0, jumper)
+      parade.ask_for_purple()
+    }
+
+    expected = beads.strand(to_come.remove(0))
+    expect parade.beads_in_hand() == expected and parade.necklaces_left() == 36 - turn
+    toss(edit parade)
+    expect parade.thrown[turn].beads == expected
+  }
+}
+
+test "the next purple necklace jumps the queue, and the others keep their order" (dice: [u8; 36]) {
+  expect_queue_as_listed(dice.map(die => Int(die) % 3))
+  expect_queue_as_listed(dice.map(die => if die % 5 == 1 { 1 } else { 0 }))
+}
+
+test "a ride's only press works before any throw, and a ride with none has the usual queue" {
+  pressed = each(0..=36)
+  expect_queue_as_listed(List.filled_by(36, turn => if turn == pressed { 1 } else { 0 }))
+}
+
+test "all 36 throws can be purple, and there's no 37th" {
+  var parade = Parade()
+  for _ in 0..37 {
+    parade.ask_for_purple()
+    toss(edit parade)
+  }
+
+  expect parade.thrown.size == 36 and parade.beads_in_hand() is none
+  for i, necklace in parade.thrown { expect necklace.beads == beads.strand(i % 3 * 4) }
+}
+
+test "asking for purple does nothing in a twirl, after retiring, or at the end of the street" {
+  var parade = Parade()
+  toss(edit parade)
+  match each("twirling", "retired", "at the end") {
+    "twirling" => parade.start_twirling()
+    "retired" => parade.retire()
+    else => run(edit parade, 85, frames_a_second: 4)
+  }
+
+  before = copy parade
+  parade.ask_for_purple()
+  expect parade == before
+}

@@ -1,5 +1,6 @@
 // What each balcony wishes for on each night, and whether it has it. Like the score, that's worked
 // out afresh from the necklaces, so a wish is lost with a necklace that it needs.
+import ./beads
 import ./catches { Catch, Kind }
 import ./ironwork
 import ./necklace { Necklace }
@@ -72,7 +73,7 @@ fn is_met(wish: Wish, balcony: Int, necklaces: [Necklace], judged: [Catch?]) -> 
     })
     :chain_of_three => here.any(i => judged[i] is some(held) and held.above >= 2)
     :over_the_rail => here.any(i => judged[i]?.kind == :drape)
-    :something_purple => here.any(i => necklaces[i].beads.any(bead => bead.color == :purple))
+    :something_purple => here.any(i => beads.has_purple(necklaces[i].beads))
     :one_of_each => Kind.all.all(kind => here.any(i => judged[i]?.kind == kind))
   }
 }
