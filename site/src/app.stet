@@ -11,13 +11,14 @@ import ./stage { Stage }
 import ./stroll
 import ./title { Title }
 
-type Shortcut = pause | mute | previous | next
+type Shortcut = pause | mute | purple | previous | next
 
 live commands: List<Command<Shortcut>> = match game.screen {
   :riding => [
     Command { id: :pause, label: "Pause", keys: "p" },
     Command { id: :pause, label: "Pause", keys: "escape" },
     Command { id: :mute, label: "Sound on or off", keys: "m" },
+    Command { id: :purple, label: "Purple", keys: "v" },
   ]
   :touring => [
     Command { id: :previous, label: "Previous balcony", keys: "left" },
@@ -33,6 +34,7 @@ fn key_down(event: KeyEvent) {
   match @listener.press(event, @commands) {
     some(:pause) => pause.pause()
     some(:mute) => speaker.toggle()
+    some(:purple) => game.ask_for_purple()
     some(:previous) => stroll.go_back()
     some(:next) => stroll.go_on()
     none => if game.screen == :riding { controls.key_down(event) }

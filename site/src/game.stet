@@ -140,6 +140,10 @@ pub fn start_tour() {
   @screen = :touring
 }
 
+pub fn ask_for_purple() {
+  if @screen == :riding { @parade.ask_for_purple() }
+}
+
 pub fn start_twirling() {
   if @screen == :riding { @parade.start_twirling() }
 }

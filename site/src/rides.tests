@@ -1,5 +1,6 @@
 // What the page tests share. They use a window in which a pixel is one of the street's units.
-import test_tabs { BrowserTab, becomes_true, css, open_blank_tab, wait }
+import test_tabs { BrowserTab, TestColor, becomes_true, css, open_blank_tab, wait }
+import ./rules/beads { Color }
 
 // `seconds` is how long the float has been rolling.
 pub data Ride { tab: BrowserTab, seconds: F64 = 0.0 }
@@ -67,6 +68,24 @@ pub fn Ride.figures(self) -> List<Text> { @tab.texts(css(".hud .score dd, .hud .
 
 // The score, and the wishes that are granted.
 pub fn Ride.standing(self) -> List<Text> { @tab.texts(css(".hud .score dd, .hud .wishes dd")) }
+
+table paint_of(color: Color) -> (Int, Int, Int) {
+  :purple => (179, 102, 255)
+  :green  => (37, 224, 138)
+  :gold   => (255, 210, 63)
+  :pearl  => (246, 240, 255)
+  :ruby   => (255, 64, 96)
+  :aqua   => (63, 220, 245)
+  :pink   => (255, 133, 200)
+}
+
+// A pixel may take a little from a bead's rim or highlight. Any two paints are over 100 apart.
+pub fn color_of(pixel: TestColor) -> Color? {
+  Color.all.first_where(color => {
+    (r, g, b) = paint_of(color)
+    (r - Int(pixel.r)).abs() + (g - Int(pixel.g)).abs() + (b - Int(pixel.b)).abs() < 40
+  })
+}
 
 // How the sign looks whose middle is at this place in the window.
 pub fn sign_at(tab: BrowserTab, x: F64, y: F64) -> Text {

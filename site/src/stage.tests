@@ -1,6 +1,5 @@
-import test_tabs { TestColor, css, wait }
-import ./rides { Ride, start_ride }
-import ./rules/beads { Color }
+import test_tabs { css, wait }
+import ./rides { Ride, color_of, start_ride }
 import ./rules/necklace { Necklace }
 import ./rules/parade { Parade }
 import ./rules/vector { Vector }
@@ -84,24 +83,6 @@ fn Twins.clear_beads(self, necklace: Necklace) -> List<Int> {
     apart = (pixels[i].0 - pixels[other].0).hypot(pixels[i].1 - pixels[other].1)
     other == i or apart > (if necklace.beads[other].is_medallion { 9.0 } else { 5.8 })
   }))
-}
-
-table paint_of(color: Color) -> (Int, Int, Int) {
-  :purple => (179, 102, 255)
-  :green  => (37, 224, 138)
-  :gold   => (255, 210, 63)
-  :pearl  => (246, 240, 255)
-  :ruby   => (255, 64, 96)
-  :aqua   => (63, 220, 245)
-  :pink   => (255, 133, 200)
-}
-
-// A pixel may take a little from a bead's rim or highlight. Any two paints are over 100 apart.
-fn color_of(pixel: TestColor) -> Color? {
-  Color.all.first_where(color => {
-    (r, g, b) = paint_of(color)
-    (r - Int(pixel.r)).abs() + (g - Int(pixel.g)).abs() + (b - Int(pixel.b)).abs() < 40
-  })
 }
 
 fn Twins.expect_drawn(self, necklace: Necklace, places: [Int]) {

@@ -104,6 +104,7 @@ legend { margin: 0 0 0.5rem; padding: 0; font-size: 0.95rem; font-weight: 400; l
 }
 
 .keys, .best { color: var(--faint); font-size: 0.82rem; text-align: center; }
+.keys span { white-space: nowrap; }
 
 @media (pointer: coarse) {
   .keys { display: none; }

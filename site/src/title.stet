@@ -38,7 +38,10 @@ pub view Title() {
     if best.score > 0 {
       <p class="best">"Your best is {best.score.with_commas()}."</p>
     }
-    <p class="keys">"Or aim with the arrow keys, and hold " <kbd>"Space"</kbd> "."</p>
+    <p class="keys">
+      "Or aim with the arrow keys, and hold " <kbd>"Space"</kbd> ". "
+      <span>"Press " <kbd>"V"</kbd> " for a purple necklace."</span>
+    </p>
   </section>
 }
 
