@@ -46,17 +46,45 @@ progress {
   border-radius: 0;
 }
 
-.advice {
+/* Room is kept for the advice, so that the button stays put. Any that needs more lifts it. */
+footer {
+  --advice-lines: 1;
   position: absolute;
   inset: auto 0.75rem 0.6rem;
+  display: grid;
+  grid-template-rows: auto minmax(calc(var(--advice-lines) * 1lh + 0.6rem), auto);
+  align-items: end;
+  gap: 0.4rem;
+  font-size: 1rem;
+  pointer-events: none;
+}
+
+.purple {
+  justify-self: end;
+  display: grid;
+  place-content: center;
+  justify-items: center;
+  gap: 0;
+  width: 4rem;
+  height: 4rem;
+  padding: 0;
+  font-size: 0.8rem;
+  touch-action: none;
+}
+
+.purple svg { width: 2rem; height: 2rem; fill: #b366ff; }
+
+.advice {
   width: fit-content;
   margin: 0 auto;
   padding: 0.3rem 1rem;
   border-radius: 1rem;
   background: var(--glass);
-  font-size: 1rem;
   text-align: center;
-  pointer-events: none;
+}
+
+@media (max-width: 760px) {
+  footer { --advice-lines: 2; }
 }
 
 @media (max-width: 440px) {
@@ -64,4 +92,5 @@ progress {
   dl { gap: max(0.5rem, 10vw - 1.55rem); padding-inline: 0.6rem; }
   dt { font-size: 0.62rem; letter-spacing: 0.03em; }
   dd { font-size: 1.25rem; }
+  footer { --advice-lines: 3; }
 }

@@ -1,5 +1,6 @@
-// The figures along the top of the window, and the advice along the bottom.
+// The figures along the top of the window, and the Purple button and the advice along the bottom.
 import icons { Icon }
+import math { tau }
 import ./announcer
 import ./game
 import ./pause
@@ -30,5 +31,31 @@ pub view Hud() {
       <Icon name={icons.pause}/>
     </button>
   </header>
-  <p class="advice" role="status">{announcer.message}</p>
+  <footer>
+    <PurpleButton/>
+    <p class="advice" role="status">{announcer.message}</p>
+  </footer>
+}
+
+// A pointer acts as it goes down, since there's no click if the other thumb starts a twirl before
+// this one is lifted. A click that has no count comes from a key or a screen reader.
+view PurpleButton() {
+  <button
+    class="purple"
+    title="Purple (V)"
+    on.pointerdown={if event.button == 0 { game.ask_for_purple() }}
+    on.click={if event.click_count == 0 { game.ask_for_purple() }}
+  >
+    <svg viewBox="-14 -13 28 28" aria-hidden="true">
+      for bead in 0..12 {
+        angle = tau * F64(bead) / 12.0
+        <circle
+          cx={9.0 * angle.sin()}
+          cy={10.0 * angle.cos()}
+          r={if bead == 0 { 3.8 } else { 2.3 }}
+        />
+      }
+    </svg>
+    "Purple"
+  </button>
 }
