@@ -73,6 +73,7 @@ pub fn Parade.ask_for_purple(edit self) {
 
   // It never costs or gains a throw, or changes what's been thrown.
   claim identical(self, Parade { ..old self, queue: @queue })
+  claim terminates
 
   if @twirl is none and @can_twirl() { @queue.bring_purple_to(@thrown.size) }
 }

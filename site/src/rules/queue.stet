@@ -22,8 +22,16 @@ fn Queue.next_purple(self, from: Size) -> Size {
   claim result >= from and beads.has_purple(@beads_at(result))
   claim every position in from..result { not beads.has_purple(@beads_at(position)) }
 
+  // Behind the front, every ninth necklace is the carnival one, so the search can't pass this.
+  spec carnival = (max(from, @front.size) / 9 + 1) * 9
   var position = from
-  while not beads.has_purple(@beads_at(position)) { position += 1 }
+  while not beads.has_purple(@beads_at(position)) {
+    invariant position <= carnival
+    decreases carnival - position
+
+    position += 1
+  }
+
   position
 }
 
