@@ -68,6 +68,9 @@ It's written in Stet, whose pages are experimental. It has only been tried in Ch
 - Only tested: that just the player's finished rides are entered, for the right night and with the right figures, that records are saved and shown, and that another tab's aren't overwritten. Two tabs that finish within a few milliseconds could still lose one.
 
 **Whenever a twirl could start, a press of "Purple" leaves the rider holding a purple necklace.** A press never costs or gains a throw, and never changes what's been thrown. A ride without a press has the usual queue.
+- Proved: asking for purple when a twirl could start leaves a necklace with a purple bead in the hand, and the search for it ends. Asking changes nothing but the queue, and nothing at all if a purple one is held, during a twirl, or once the rider can throw no more.
+- Proved: when a purple necklace is brought to a place in the queue, it's the first from that place on. Those that it passes go back by one, and no other moves. A new parade has the usual queue, which twirling, throwing, skipping to the end and rolling on don't change.
+- Only tested: that the place is the hand's, that the button and V ask, though not while paused, that they don't twirl or throw, that starting over makes a new parade, that such a ride sets a record, and the button's size and place.
 
 **Every throw lands and scores the same on every night.** The physics and the scoring are never told which night it is.
 - Only tested: that one chain scores the same on two nights.
@@ -98,11 +101,13 @@ It's also proved that throwing, moving the parade on and judging the catches nev
 - A chain from a top floor hangs in front of the sign below it, and a catch's words can cover part of a sign for a moment.
 - A catch's words count as newer than those of the wish that it grants, so the wish's make way. A wish doesn't change the line of advice, and losing one has no sound but the slip's.
 - The queue goes on past its 36th necklace, so purple never runs out, and all 36 throws can be purple.
+- "Purple" is at the bottom right, above the advice. It acts as a finger or the mouse goes down, and has no sound or advice of its own. While paused it's behind the panel, so a click there closes the pause, as any click outside the panel does, and brings no necklace.
+- The title screen mentions V with the other keys, which a touch screen leaves out.
 - The title screen's signs show the chosen night. Choosing one announces nothing.
 - The loop opens and shuts faster as the street goes on. The street is the same on every ride, apart from its wishes.
 - Only the best score, the nights' records and whether the sound is on outlast a reload. They're kept in the browser.
 - The keyboard moves the tour from stop to stop only.
-- Words that make way take the nearest free place, but keep to the side that they're on unless another is much nearer. They don't make way for the score or the line of advice, which lie over the canvas. On the title and the tour, they don't look for room at all.
+- Words that make way take the nearest free place, but keep to the side that they're on unless another is much nearer. They don't make way for the score, the buttons or the line of advice, which lie over the canvas. On the title and the tour, they don't look for room at all.
 - A key that's held down acts just once, apart from the arrows and Tab.
 - Pausing, or leaving the window, ends a twirl without spending the necklace.
 
