@@ -43,34 +43,37 @@ It's written in Stet, whose pages are experimental. It has only been tried in Ch
 
 ## The rules that it keeps
 
+The proofs are mostly about the game's rules. That the page calls those at the right times and shows their answers is only tested, as are the controls and most of the physics and the drawing. Distances are in the street's units, in which neighboring beads are 7 apart.
+
 **A necklace always keeps the same beads in the same order.**
-- Proved: the necklace that's thrown is the one that was in the hand, and each bead sets out from where it was there. Nothing changes its list of beads afterward, and its simulated string always has just one point for each bead. In the hand or thrown, a bead is only sent to be painted at its own point.
-- Only tested: that the physics keeps each point beside its neighbors and never swaps them about, and that the beads do show on the canvas, in their colors.
+- Proved: the necklace that's thrown is the one that was in the hand, and each bead sets out from where it was there. Its beads and their order never change afterward. Each bead has one position, and is only ever sent to be painted there.
+- Only tested: that the physics keeps each bead beside its neighbors and never swaps them about, and that the beads do show on the canvas, in their colors.
 
 **A ringer counts only when the settled loop really encloses a post.**
-- Proved: a ringer passed the test for enclosing one post both where it last came to rest and where it is now. That test only passes a loop with beads to the left and right of the post, whose string can pass the post on each side. That takes two neighboring beads, one in front of the post and one behind it, that aren't both on its other side, both above its tip or both below its foot.
-- Proved: a necklace only settles where it's lying, once 0.3 seconds of looks have found no bead more than 1.5 units from where that wait began.
-- Only tested: that the test passes a loop that's round a post, and refuses one that's only folded about it. It's compared with a count of how often the loop winds, on level loops, on loops that hang down over the rail, and on real throws that have settled, with and without chains. Loops that rise over the tip are checked not to pass without winding. That each look is told the right time is only tested too.
+- Proved: a ringer passed the check for enclosing one post, both where it last came to rest and where it is now. The check only passes a loop that has beads to the left and right of the post, and that crosses from front to back on each side of it, at about the post's height.
+- Proved: a necklace only settles where it's lying, after a wait of 0.3 seconds in which no bead was seen to stray more than 1.5 units.
+- Only tested: that the check passes a loop that's really round a post, and refuses one that's only folded about it. The tests compare it with a count of how often the loop winds, on made-up loops and on real throws. That the wait is timed correctly is only tested too.
 
 **Each necklace scores once, for the best kind of catch it's still holding.** No score is stored during a ride: it's worked out afresh from where the beads are.
-- Proved: each necklace gets at most one catch, which it holds, and it holds none that pays more. A catch pays what the table says, and the score is the sum. A necklace that hasn't settled scores nothing, and a ride doesn't end until every necklace is still.
-- Proved: a link is held just while it has settled on its hook, the two hooked beads are less than one bead's spacing apart, and the earlier necklace that it hangs from is scoring. A chain never forks or hangs from itself. Every such hook counts toward a link's price and the longest chain, even where a necklace scores as a ringer.
-- Proved: a drape passed the test for lying over one rail both where it last came to rest and where it is now. That test only passes a loop with two neighboring beads, one in front of the rail and one behind it, that aren't both past one end of it, both below it or both above its posts. It always passes if two such beads are both over the rail and below the tips. The rail includes its rounded ends, which reach 7 units further.
-- Only tested: that a real throw is caught by a rail just when it comes to rest on it, exactly where the string crosses between two beads, when a falling loop hooks on or is dropped, and that every necklace does come to rest, so that the ride ends.
+- Proved: each necklace gets at most one catch, which it holds, and it holds none that pays more. A catch pays what the table says, and the score is the sum. A necklace scores nothing until it has settled, and a ride doesn't end until every necklace is still.
+- Proved: a link is held just while it has settled on its hook, the two hooked beads are less than 7 units apart, and the earlier necklace that it hangs from is scoring. A chain never forks or hangs from itself. Every such hook counts toward a link's price and the longest chain, even where a necklace scores as a ringer.
+- Proved: a drape passed the check for lying over one rail, both where it last came to rest and where it is now. The check only passes a loop that crosses from front to back just about over the rail, and always passes one that crosses squarely over it, below the tips of its posts. The rail's rounded ends count as part of it.
+- Only tested: that a real throw is caught by a rail just when it comes to rest on it, when a falling loop hooks on or is dropped, and that every necklace does come to rest, so that the ride ends. The checks for a ringer and a drape are proved only to the nearest bead, so just where the string crosses between two beads is only tested too.
 
 **A wish counts as granted just while its balcony's scoring necklaces meet it, and the sign, figures, results and tour agree.** It's lost if a necklace that it needs slips off, and can be granted again. A granted sign is gold and has a tick. No sign hides a post, a necklace or another sign.
-- Proved: the wishes go along the street and from night to night in the order above. Given the necklaces and their catches, a balcony is listed as granted just when they meet its row of the table, and at most once. A balcony that holds nothing never is.
-- Proved: a sign that's painted is given its own balcony's wish, and is told that it's granted just when it's on the picture's list. The signs are painted before any necklace or post.
+- Proved: the wishes go along the street and from night to night in the order above. A balcony is listed as granted just when its necklaces meet its wish in the table, and is never listed twice. A balcony that holds nothing is never listed.
+- Proved: a sign that's painted is told its own balcony's wish, and that it's granted just when the picture's list says so. The signs are painted behind the necklaces and posts.
 - Only tested: that the signs, figures, results and tour all use that one list, the titles, how a sign looks and that it's clear of the others, that a grant or a loss is announced, and that one ride can grant all 14 wishes on each night. A saved picture is a copy of the canvas, and the tests look for the signs on the canvas only.
 
 **A night's record is one real ride of that night, and only a better ride replaces it.** It's the finished ride with the most wishes, and of those the highest score. A skipped ride is finished. A tie, an abandoned ride, a ride with no points and the title screen's own ride set no record. The best score is separate, and is across all nights.
-- Proved: a ride that's entered for a night replaces its record, whole, just when it has points and either there's no record or it's better. No other night's record changes.
+- Proved: a ride that's entered for a night becomes its record just when it has points and beats any record that's there. Its wishes and its score are kept together. No other night's record changes.
 - Only tested: that just the player's finished rides are entered, for the right night and with the right figures, that records are saved and shown, and that another tab's aren't overwritten. Two tabs that finish within a few milliseconds could still lose one.
 
 **Whenever a twirl could start, a press of "Purple" leaves the rider holding a purple necklace.** A press never costs or gains a throw, and never changes what's been thrown. A ride without a press has the usual queue.
-- Proved: asking for purple when a twirl could start leaves a necklace with a purple bead in the hand, and the search for it ends. Asking changes nothing but the queue, and nothing at all if a purple one is held, during a twirl, or once the rider can throw no more.
-- Proved: when a purple necklace is brought to a place in the queue, it's the first from that place on. Those that it passes go back by one, and no other moves. A new parade has the usual queue, which twirling, throwing, skipping to the end and rolling on don't change.
-- Only tested: that the place is the hand's, that the button and V ask, though not while paused, that they don't twirl or throw, that starting over makes a new parade, that such a ride sets a record, and the button's size and place.
+- Proved: asking for purple when a twirl could start always leaves a necklace with a purple bead in the hand. It changes nothing but the order of the necklaces still to be thrown. It changes nothing at all if a purple one is held, during a twirl, or once the rider can throw no more.
+- Proved: a jump of the queue brings the next purple necklace forward. Those that it passes go back by one, and no other moves. A new ride has the usual queue, which twirling, throwing, skipping to the end and the passing of time don't change.
+- Only tested: that asking makes just that one jump, into the hand. The colors of the usual nine, and just when a twirl can start, are only tested too.
+- Only tested: that the button and V ask, though not while paused, that they don't twirl or throw, that starting over restores the queue, that such a ride can set a record, and the button's size and place.
 
 **Every throw lands and scores the same on every night.** The physics and the scoring are never told which night it is.
 - Only tested: that one chain scores the same on two nights.
@@ -83,11 +86,11 @@ It's written in Stet, whose pages are experimental. It has only been tried in Ch
 - Proved: a drag or a scroll chooses its house and its floor by that rule.
 - Only tested: that the view gets there, how far a drag or a scroll moves it, and that a slow one from end to end names every decorated balcony once, in the order that Next or Previous would.
 
-**The words that pop up for a catch or a wish can be read.** During a ride they stay wholly inside the window, as near their necklace or balcony as that allows, and never overlap. The newest keeps its place, and older ones make way. If there's no room the oldest goes early, though its confetti and cheering carry on.
-- Proved: every place that's given to some words is inside the window and clear of the other places. Words keep their own place if it's inside the window and clear of newer words, unless some newer ones found no room.
-- Only tested: that a place is as large as its words and is the nearest that's free, that words only go when there's no room, and that they're measured and drawn to match their places.
+**The words that pop up for a catch or a wish can be read.** During a ride they stay wholly inside the window, as near their necklace or balcony as that allows, and never overlap. The newest keeps its place, and older ones make way. If there's no room the oldest goes early, though its confetti and cheering carry on. They can still be hidden behind the figures, the buttons or the line of advice, above all on a phone that's on its side.
+- Proved: the space that's set aside for each message is inside the window and clear of the others. A message isn't moved or dropped if it fits where it is, clear of newer ones, unless a newer one found no room.
+- Only tested: that the space is large enough and is the nearest that's free, that the words are drawn in it, and that a message that doesn't fit is moved, if there's room, and not dropped.
 
-It's also proved that throwing, moving the parade on and judging the catches never panic. The other proofs are about calls that return, and those about painting rely on Stet's experimental model of a page. The rest of the physics and the drawing, the controls, and the page's use of these rules for its figures and buttons are only tested. The tests play the sounds but can't hear them.
+It's also proved that throwing, moving the parade on and judging the catches never panic. The other proofs are about calls that return, and those about painting rely on Stet's experimental model of a page. The tests play the sounds but can't hear them.
 
 ## Where the brief was silent
 
@@ -107,7 +110,7 @@ It's also proved that throwing, moving the parade on and judging the catches nev
 - The loop opens and shuts faster as the street goes on. The street is the same on every ride, apart from its wishes.
 - Only the best score, the nights' records and whether the sound is on outlast a reload. They're kept in the browser.
 - The keyboard moves the tour from stop to stop only.
-- Words that make way take the nearest free place, but keep to the side that they're on unless another is much nearer. They don't make way for the score, the buttons or the line of advice, which lie over the canvas. On the title and the tour, they don't look for room at all.
+- Words that make way take the nearest free place, but keep to the side that they're on unless another is much nearer. On the title and the tour, they don't look for room at all.
 - A key that's held down acts just once, apart from the arrows and Tab.
 - Pausing, or leaving the window, ends a twirl without spending the necklace.
 
