@@ -28,3 +28,19 @@ test "each bead keeps its place on the string, from the hand until it's at rest"
     expect reshuffle(before, necklace.cord.points) < cord.spacing / 2.0
   }
 }
+
+// Whether every bead is down by the pavement. A heap can stand half as high as a necklace is long.
+pub fn is_on_pavement(points: [Vector]) -> Bool {
+  points.any(point => point.y > 632.0) and points.all(point => 570.0 < point.y < 640.0)
+}
+
+// Whether the loop is behind one railing and well below its rail, with some beads on the floor.
+pub fn is_on_a_floor(points: [Vector]) -> Bool {
+  street.balconies.any(balcony => {
+    (left, right, rail) = (balcony.railing.left, balcony.railing.right, balcony.railing.rail)
+    points.all(point => rail + 20.0 < point.y < rail + 90.0)
+      and points.any(
+        point => left - 7.0 < point.x < right + 7.0 and point.z < 0.0 and point.y < rail + 56.0
+      )
+  })
+}

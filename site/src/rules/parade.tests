@@ -96,6 +96,42 @@ test "a throw at the sky or at the crowd ends on the pavement" {
   expect parade.thrown[0].cord.points.all(point => 610.0 < point.y < 640.0)
 }
 
+// Lets go just as the loop has stretched out, and waits for 20 seconds.
+fn after_early_throw(frames: Int, aim: Vector) -> Parade {
+  var parade = Parade()
+  for _ in 0..frames { parade.advance(0.1) }
+  parade.start_twirling()
+  for _ in 0..23 { parade.advance(1.0 / 60.0) }
+  parade.release(aim)
+  run(edit parade, 20)
+  parade
+}
+
+test "a necklace that stops on the edge of a rail is a drape, or falls" {
+  (x, y) = each(
+    (456, 336),
+    (455, 336),
+    (459, 336),
+    (621, 336),
+    (431, 335),
+    (600, 337),
+    (721, 338),
+    (719, 339),
+  )
+
+  parade = after_early_throw(47, Vector { x: F64(x), y: F64(y) })
+  points = parade.thrown[0].cord.points
+  has_fallen = necklace.is_on_pavement(points) or necklace.is_on_a_floor(points)
+  expect parade.thrown[0].is_still()
+  expect parade.catches()[0] == if has_fallen { none } else { Catch { kind: :drape, balcony: 0 } }
+}
+
+test "a necklace that sticks to the front of a railing falls to the pavement" {
+  parade = after_early_throw(22, Vector { x: 410.0, y: 336.0 })
+  expect parade.thrown[0].is_still() and parade.catches() == [none]
+  expect necklace.is_on_pavement(parade.thrown[0].cord.points)
+}
+
 test "a ringer's tail is safe to throw at, and a drape's isn't" {
   var parade = Parade()
   throw(edit parade, first_post)
