@@ -2,7 +2,9 @@
 import ./beads { Bead, Place, bead_count }
 import ./cord { Cord }
 import ./flight { Flight }
+import ./ironwork
 import ./solids { Solid }
+import ./street
 import ./vector { Vector }
 
 // A necklace is still once no bead has strayed this far for this long.
@@ -36,6 +38,14 @@ pub type Necklace {
   // bead.
   claim @beads.size == bead_count and @cord.points.size == @beads.size
   claim @watched.size == bead_count and (if @settled is some(rest) { rest.size == bead_count })
+  // It never settles anywhere but on a hook, over a rail, or on the pavement or a floor.
+  claim if @settled is some(rest) {
+    @hook is not none or is_over_a_rail(rest) or solids.is_lying_down(rest)
+  }
+
+pub fn is_over_a_rail(points: [Vector]) -> Bool {
+  street.balconies.any(balcony => ironwork.lies_over(points, balcony.railing))
+}
 
 pub fn Necklace.new(beads: [Bead], points: [Vector], opening: F64, aim: Vector) -> Necklace {
   proved require beads.size == bead_count and points.size == bead_count

@@ -3,6 +3,7 @@ import ./beads { Bead }
 import ./catches { Catch }
 import ./necklace { Necklace }
 import ./queue { Queue }
+import ./solids
 import ./street
 import ./tangle
 import ./twirl { Twirl }
@@ -36,6 +37,7 @@ pub type Parade {
   // A necklace always has the beads that it was strung with, in the same order.
   claim every i in 0..@thrown.size { @thrown[i].beads == @queue.beads_at(i) }
   claim tangle.are_in_chains(@thrown)
+  claim every necklace in @thrown { tangle.is_where_it_settled(necklace) }
   // The rider never throws, or twirls, a necklace that they haven't got.
   claim @thrown.size <= supply and (@twirl is none or @thrown.size < supply)
 
@@ -169,6 +171,14 @@ pub fn Parade.is_over(self) -> Bool {
 pub fn Parade.catches(self) -> List<Catch?> {
   claim result.size == @thrown.size
   claim every i, held in result { catches.is_fair(held, @thrown[i], @thrown, result[..i]) }
+
+  // A necklace that has stopped and scores nothing is on the pavement or a floor, or on a hook.
+  claim every i, necklace in @thrown {
+    if necklace.is_still() and result[i] is none {
+      solids.is_lying_down(necklace.cord.points) or necklace.hook is not none
+    }
+  }
+
   claim never panics
 
   catches.judge(@thrown)

@@ -11,6 +11,9 @@ pub const clearance = 7.0
 // friction.
 pub data Solid { low: Vector, high: Vector, grip: F64 }
 
+// No bead of a loop that's lying on something is further above or below it than this.
+const tallest_heap = 40.0
+
 const far = 100_000.0
 const wall = -street.balcony_depth
 
@@ -29,6 +32,15 @@ const house_fronts = Solid {
 const everything: List<Solid> =
   [pavement, house_fronts][..] + street.balconies.flat_map(balcony => parts_of(balcony.railing))
 
+fn floor_of(railing: Railing) -> Solid {
+  y = railing.rail + street.railing_height
+  Solid {
+    low: Vector { x: railing.left, y, z: wall },
+    high: Vector { x: railing.right, y },
+    grip: 1.0,
+  }
+}
+
 fn parts_of(railing: Railing) -> List<Solid> {
   floor = railing.rail + street.railing_height
   var parts: List<Solid> = [
@@ -37,11 +49,7 @@ fn parts_of(railing: Railing) -> List<Solid> {
       high: Vector { x: railing.right, y: floor + street.frieze_height },
       grip: 0.6,
     },
-    Solid {
-      low: Vector { x: railing.left, y: floor, z: wall },
-      high: Vector { x: railing.right, y: floor },
-      grip: 1.0,
-    },
+    floor_of(railing),
   ]
 
   for x in railing.posts {
@@ -70,4 +78,20 @@ pub fn Solid.is_within(self, distance: F64, point: Vector) -> Bool {
 
 pub fn near(point: Vector, distance: F64) -> List<Solid> {
   everything.filter(solid => solid.is_within(distance, point))
+}
+
+// Whether a loop is lying on the pavement or on a balcony's floor. It isn't if it's standing on
+// end, reaching up to a rail, or mostly dangling over an edge.
+pub fn is_lying_down(points: [Vector]) -> Bool {
+  pavement.bears(points) or street.balconies.any(balcony => floor_of(balcony.railing).bears(points))
+}
+
+fn Solid.bears(self, points: [Vector]) -> Bool {
+  top = @low.y
+  points.all(point => top - tallest_heap < point.y < top + tallest_heap)
+    and points.any(
+      point => point.y < top - clearance / 2.0
+        and point.z < @high.z
+        and @is_within(clearance + 1.0, point)
+    )
 }

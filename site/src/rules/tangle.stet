@@ -1,8 +1,7 @@
 // All the necklaces that have been thrown, and how they catch and pull on each other.
 import ./beads { Place }
 import ./cord
-import ./ironwork
-import ./necklace { Hook, Necklace }
+import ./necklace { Hook, Necklace, is_over_a_rail }
 import ./street
 import ./vector { Vector }
 
@@ -37,9 +36,16 @@ spec fn rests_in_place(now: Necklace, before: Necklace) -> Bool {
     or identical(now.settled, some(now.cord.points))
 }
 
+// A necklace that's still is just where it settled.
+pub spec fn is_where_it_settled(necklace: Necklace) -> Bool {
+  not necklace.is_still() or identical(necklace.settled, some(necklace.cord.points))
+}
+
 pub fn tick(edit necklaces: List<Necklace>) {
   proved require are_in_chains(necklaces)
+  proved require every necklace in necklaces { is_where_it_settled(necklace) }
   claim are_the_same(necklaces, old necklaces) and are_in_chains(necklaces)
+  claim every necklace in necklaces { is_where_it_settled(necklace) }
   claim every i, now in necklaces { rests_in_place(now, old necklaces[i]) }
 
   moving = moving_ones(necklaces)
@@ -89,8 +95,7 @@ fn pull_on_hook(edit necklaces: List<Necklace>, i: Size) {
 
 fn is_hung(necklace: Necklace) -> Bool {
   if necklace.is_flying() { return false }
-  necklace.hook is not none
-    or street.balconies.any(balcony => ironwork.lies_over(necklace.cord.points, balcony.railing))
+  necklace.hook is not none or is_over_a_rail(necklace.cord.points)
 }
 
 // A necklace carries just one other, so each chain has one tail, at its very end.

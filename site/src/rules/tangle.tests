@@ -179,6 +179,65 @@ test "a flurry of throws at one tail comes to rest unbroken" {
   }
 }
 
+// Each necklace scores, or else it's on the pavement or a floor.
+fn expect_misses_down(necklaces: [Necklace]) {
+  for i, kind in kinds(necklaces) {
+    points = necklaces[i].cord.points
+    expect kind is not none or necklace.is_on_pavement(points) or necklace.is_on_a_floor(points)
+  }
+}
+
+test "a loop that only just catches a rail scores or comes down, on either floor" {
+  set_time_limit(120s)
+  fence = street.balconies[each(0, 1)].railing
+  from = Vector { x: fence.left, y: 505.0, z: 200.0 }
+  for hundredths in 0..130 by 2 {
+    for above in 30..=60 {
+      var necklaces = List<Necklace>()
+      aim = Vector { x: fence.left + 50.0, y: fence.rail - F64(above) }
+      launch(edit necklaces, F64(hundredths) / 100.0, aim, from: from)
+      expect settle(edit necklaces) < 10.0
+      expect_misses_down(necklaces)
+    }
+  }
+}
+
+test "a loop that lands at the end of a balcony scores or comes down" {
+  set_time_limit(120s)
+  fence = street.balconies[0].railing
+  (end, above) = (each(fence.left, fence.right), each(40.0, 80.0, 120.0))
+  for tenths in 0..17 {
+    for aside in -24..=24 by 2 {
+      var necklaces = List<Necklace>()
+      aim = Vector { x: end + F64(aside), y: fence.rail - above }
+      launch(edit necklaces, F64(tenths) / 10.0, aim)
+      expect settle(edit necklaces) < 10.0
+      expect_misses_down(necklaces)
+    }
+  }
+}
+
+test "a drape that's tugged, and then left alone, still scores or comes down" (
+  hundredths: u8,
+  x: i8,
+) {
+  var necklaces = List<Necklace>()
+  throw(edit necklaces, F64(hundredths) / 100.0, bare_rail + Vector { x: F64(x) / 4.0 })
+  tail = necklaces[0].tail() else panic("it's on the street's side")
+
+  // It has swung for long enough that it only creeps, and the tug ends just as it loses its catch.
+  necklaces[0].stir()
+  for _ in 0..6 * 480 { necklaces[0].step(necklaces[0].cord.surroundings()) }
+  while kinds(necklaces)[0] == (:drape, 0) {
+    necklaces[0].nudge(tail, Vector { y: 0.5 })
+    necklaces[0].step(necklaces[0].cord.surroundings())
+  }
+
+  necklaces[0].watch(0.0)
+  expect settle(edit necklaces) < 10.0
+  expect_misses_down(necklaces)
+}
+
 fn expect_rest_after(tosses: [Toss]) {
   var necklaces = ringer_with_links(0)
   for toss in tosses {
@@ -189,6 +248,7 @@ fn expect_rest_after(tosses: [Toss]) {
   }
 
   expect settle(edit necklaces) < 10.0
+  expect_misses_down(necklaces)
   judged = kinds(necklaces)
   for i, necklace in necklaces {
     // The weight of a chain doesn't fool the test for a ringer, or pull a hook apart.
