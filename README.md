@@ -60,6 +60,10 @@ The proofs are mostly about the game's rules. That the page calls those at the r
 - Proved: a drape passed the check for lying over one rail, both where it last came to rest and where it is now. The check only passes a loop that crosses from front to back just about over the rail, and always passes one that crosses squarely over it, below the tips of its posts. The rail's rounded ends count as part of it.
 - Only tested: that a real throw is caught by a rail just when it comes to rest on it, when a falling loop hooks on or is dropped, and that every necklace does come to rest, so that the ride ends. The checks for a ringer and a drape are proved only to the nearest bead, so just where the string crosses between two beads is only tested too.
 
+**A necklace that's left hanging on the ironwork always scores.** One that scores nothing, also after a slip, ends up on the pavement or on a balcony's floor. If it stops anywhere else without a catch, it gives way and drops straight to the pavement. Nothing catches it on the way down.
+- Proved: a necklace that's still and scores nothing has passed the check for lying on the pavement or a floor, or else is hooked to another. A necklace only gives way if it has stopped with no hook, over no rail, and failing that check.
+- Only tested: that a hooked necklace that has stopped scores, that the check passes only a loop that's really lying there, and that one that gives way does reach the pavement.
+
 **A wish counts as granted just while its balcony's scoring necklaces meet it, and the sign, figures, results and tour agree.** It's lost if a necklace that it needs slips off, and can be granted again. A granted sign is gold and has a tick. No sign hides a post, a necklace or another sign.
 - Proved: the wishes go along the street and from night to night in the order above. A balcony is listed as granted just when its necklaces meet its wish in the table, and is never listed twice. A balcony that holds nothing is never listed.
 - Proved: a sign that's painted is told its own balcony's wish, and that it's granted just when the picture's list says so. The signs are painted behind the necklaces and posts.
@@ -97,7 +101,7 @@ It's also proved that throwing, moving the parade on and judging the catches nev
 - The "best" catch is the one that pays most, so a link far down a chain can beat a ringer. In a tie the ringer wins. The chain carries on below it, and decorates the ringer's balcony from there.
 - A necklace carries just one other, and a chain stops growing near the pavement. A link's weight usually drags a drape off its rail, and the drape's points go with it. Only the tails of ringers and links sparkle.
 - A necklace that's set swinging by a new link keeps its catch for as long as it holds on.
-- A necklace on a balcony's floor is a miss, and earns no stop on the tour.
+- A necklace on a balcony's floor is a miss, and earns no stop on the tour. One that's mostly dangling from the floor's end gives way.
 - A necklace that has settled stays put until another pulls on it, even if it's barely holding on.
 - Any number of ringers can share a post. Necklaces meet only where one hooks another, and otherwise pass through each other.
 - For "A chain of 3!", the necklaces above may score on another balcony, and the one below them may score as a ringer.

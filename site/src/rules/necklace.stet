@@ -22,13 +22,15 @@ const reel_speed = 140.0
 pub data Hook { onto: Size, their_bead: Place, own_bead: Place, slack: F64 }
 
 // `opening` is how wide the loop was when it was let go. `settled` is where the beads were when it
-// last came to rest, and is none until it has.
+// last came to rest, and is none until it has. One that `has_given_way` stopped where nothing
+// should hold it. From then on only the pavement can stop it, so it can't stick for ever.
 pub type Necklace {
   pub readonly beads: List<Bead>,
   pub readonly opening: F64,
   pub readonly cord: Cord,
   pub readonly settled: List<Vector>? = none,
   pub readonly hook: Hook? = none,
+  pub readonly has_given_way: Bool = false,
   flight: Flight?,
   watched: List<Vector>,
   still_seconds: F64 = 0.0,
@@ -39,9 +41,11 @@ pub type Necklace {
   claim @beads.size == bead_count and @cord.points.size == @beads.size
   claim @watched.size == bead_count and (if @settled is some(rest) { rest.size == bead_count })
   // It never settles anywhere but on a hook, over a rail, or on the pavement or a floor.
-  claim if @settled is some(rest) {
-    @hook is not none or is_over_a_rail(rest) or solids.is_lying_down(rest)
-  }
+  claim if @settled is some(rest) { can_rest(rest, @hook) }
+
+fn can_rest(points: [Vector], hook: Hook?) -> Bool {
+  hook is not none or is_over_a_rail(points) or solids.is_lying_down(points)
+}
 
 pub fn is_over_a_rail(points: [Vector]) -> Bool {
   street.balconies.any(balcony => ironwork.lies_over(points, balcony.railing))
@@ -98,7 +102,8 @@ fn Necklace.fall(edit self, surroundings: [Solid]) {
 
   is_held = @cord.is_touching or @hook is not none
   if is_held { @swinging_seconds += cord.step_seconds }
-  @cord.step(surroundings, if is_held { drag_after(@swinging_seconds) } else { 1.0 })
+  drag = if is_held { drag_after(@swinging_seconds) } else { 1.0 }
+  @cord.step(if @has_given_way { [solids.pavement] } else { surroundings }, drag)
 }
 
 // A necklace swings freely for a moment, and then has the drag that stops a chain soonest. More
@@ -107,7 +112,8 @@ fn drag_after(swinging_seconds: F64) -> F64 {
   min(3.0 + 6.0 * swinging_seconds, 6.0) + 200.0 * max(0.0, swinging_seconds - 3.0)
 }
 
-// Notices whether the necklace has come to rest, `seconds` after the last look.
+// Notices whether the necklace has come to rest, `seconds` after the last look. Friction and drag
+// can stop one that's sliding off the ironwork, and that one gives way instead.
 pub fn Necklace.watch(edit self, seconds: F64) {
   claim @beads == old @beads and identical(@cord, old @cord) and identical(@hook, old @hook)
 
@@ -119,15 +125,25 @@ pub fn Necklace.watch(edit self, seconds: F64) {
   // The wait starts over, from where the beads are now, if even one of them has moved. The claims
   // spell out their limits, so that a change to a constant is noticed.
   spec has_moved = any i, point in old @cord.points { point.distance_to(old @watched[i]) > 1.5 }
-  claim identical(@still_seconds, if has_moved { 0.0 } else { old @still_seconds + seconds })
+  spec waited = old @still_seconds + seconds
+  spec is_stuck = not has_moved and waited >= 0.3 and not can_rest(old @cord.points, old @hook)
+  claim identical(@still_seconds, if has_moved or is_stuck { 0.0 } else { waited })
   claim identical(@watched, if has_moved { @cord.points } else { old @watched })
+  claim @has_given_way == (old @has_given_way or is_stuck)
 
   if @has_strayed() {
     @watched = @cord.points
     @still_seconds = 0.0
+    return
+  }
+
+  @still_seconds += seconds
+  if not @is_still() { return }
+  if can_rest(@cord.points, @hook) {
+    @settled = @cord.points
   } else {
-    @still_seconds += seconds
-    if @is_still() { @settled = @cord.points }
+    @has_given_way = true
+    @stir()
   }
 }
 

@@ -17,7 +17,7 @@ const tallest_heap = 40.0
 const far = 100_000.0
 const wall = -street.balcony_depth
 
-const pavement = Solid {
+pub const pavement = Solid {
   low: Vector { x: -far, y: street.ground, z: -far },
   high: Vector { x: far, y: far, z: far },
   grip: 1.0,

@@ -51,11 +51,23 @@ pub fn tick(edit necklaces: List<Necklace>) {
   moving = moving_ones(necklaces)
   surroundings = moving.map(i => necklaces[i].cord.surroundings())
   for _ in 0..steps_a_tick {
-    for at, i in moving { necklaces[i].step(surroundings[at]) }
-    for i in moving { pull_on_hook(edit necklaces, i) }
+    invariant have_only_moved(moving, necklaces, old necklaces)
+
+    for at, i in moving {
+      invariant have_only_moved(moving, necklaces, old necklaces)
+
+      necklaces[i].step(surroundings[at])
+    }
+
+    for i in moving {
+      invariant have_only_moved(moving, necklaces, old necklaces)
+
+      pull_on_hook(edit necklaces, i)
+    }
   }
 
-  for i in moving {
+  for at, i in moving {
+    invariant every j, now in necklaces { moving[at..].has(j) or is_where_it_settled(now) }
     invariant are_the_same(necklaces, old necklaces) and are_in_chains(necklaces)
     invariant every j, now in necklaces { rests_in_place(now, old necklaces[j]) }
 
@@ -68,15 +80,42 @@ pub fn tick(edit necklaces: List<Necklace>) {
   }
 }
 
+// The chains are as they were, and the necklaces that aren't `moving` are where they settled.
+spec fn have_only_moved(moving: [Size], now: [Necklace], before: [Necklace]) -> Bool {
+  now.size == before.size and every i in 0..now.size {
+    now[i].carrier() == before[i].carrier() and (moving.has(i) or is_where_it_settled(now[i]))
+  }
+}
+
 // Necklaces at rest are left alone, but a chain moves for as long as any of its links does.
 fn moving_ones(necklaces: [Necklace]) -> List<Size> {
+  proved require are_in_chains(necklaces)
+  claim every i in result {
+    i < necklaces.size and (if necklaces[i].carrier() is some(above) { result.has(above) })
+  }
+
   var moves = necklaces.map(necklace => not necklace.is_still())
   for i, necklace in reverse necklaces {
+    invariant moves.size == necklaces.size
+    invariant every j in i + 1..necklaces.size {
+      if moves[j] and necklaces[j].carrier() is some(above) { moves[above] }
+    }
+
     if moves[i] and necklace.hook is some(hook) { moves[hook.onto] = true }
   }
 
   var found = List<Size>()
   for i, necklace in necklaces {
+    invariant moves.size == necklaces.size
+    invariant every j in 0..necklaces.size {
+      if moves[j] and necklaces[j].carrier() is some(above) { moves[above] }
+    }
+
+    invariant every j in found { j < i and moves[j] }
+    invariant every j in 0..i {
+      if moves[j] { found.has(j) }
+    }
+
     if necklace.hook is some(hook) and moves[hook.onto] { moves[i] = true }
     if moves[i] { found.push(i) }
   }
@@ -140,12 +179,13 @@ fn try_to_catch(edit necklaces: List<Necklace>, i: Size) {
   claim every j, now in necklaces {
     identical(now.cord, old necklaces[j].cord)
       and (now.settled is none or identical(now.settled, old necklaces[j].settled))
+      and (if is_where_it_settled(old necklaces[j]) { is_where_it_settled(now) })
   }
 
   falling = necklaces[i]
   middle = falling.cord.middle()
   if falling.is_flying() or middle.z < 0.0 or middle.y > street.ground - least_headroom { return }
-  if is_hung(falling) { return }
+  if is_hung(falling) or falling.has_given_way { return }
   within_reach = tails(necklaces).filter(tail => {
     tail.necklace < i and tail.offset_from(middle) < falling.opening
   })
