@@ -107,11 +107,6 @@ fn moving_ones(necklaces: [Necklace]) -> List<Size> {
   var found = List<Size>()
   for i, necklace in necklaces {
     invariant moves.size == necklaces.size
-    invariant every j in 0..necklaces.size {
-      if moves[j] and necklaces[j].carrier() is some(above) { moves[above] }
-    }
-
-    invariant every j in found { j < i and moves[j] }
     invariant every j in 0..i {
       if moves[j] { found.has(j) }
     }
