@@ -1,5 +1,5 @@
-import test_tabs { css }
-import ./rides { start_ride }
+import test_tabs { css, wait }
+import ./rides { Ride, open_title, start_ride }
 
 with test_tabs
 
@@ -79,4 +79,81 @@ test "a touch that's interrupted keeps the necklace, and the next touch works" {
   expect ride.figures() == ["0", "36"]
   ride.tab.tap(css("canvas"))
   expect ride.figures() == ["0", "35"]
+}
+
+test "a double click or a double tap on Start the parade costs no necklace" {
+  set_time_limit(120s)
+  is_touch = each(false, true)
+  tab = open_title(is_touch: is_touch)
+  if is_touch {
+    tab.resize(390, 800)
+    button = tab.bounding_box("Start the parade")
+    tab.tap("Start the parade")
+    wait(150ms)
+    tab.finger_down(css("canvas"), button.x + button.width / 2.0, button.y + button.height / 2.0)
+    tab.finger_up()
+  } else {
+    tab.double_click("Start the parade")
+  }
+
+  wait(3s)
+  expect Ride { tab }.figures() == ["0", "36"]
+
+  // Space couldn't throw if the rider were still twirling for the pointer.
+  tab.press("space")
+  expect Ride { tab }.figures() == ["0", "35"]
+}
+
+test "a double click that starts another ride costs no necklace" {
+  set_time_limit(120s)
+  button = each("Start over", "Ride again", "Next night")
+  var ride = start_ride()
+  if button == "Start over" { ride.tab.click("Pause") } else { ride.skip_to_end() }
+  ride.tab.double_click(button)
+  ride.pass(3.0)
+  expect ride.figures() == ["0", "36"]
+}
+
+test "a double click on Roll on, or outside the pause panel, costs no necklace" {
+  set_time_limit(120s)
+  var ride = start_ride()
+  ride.throw_at(300.0, 200.0)
+  ride.tab.click("Pause")
+  if each(true, false) {
+    ride.tab.double_click("Roll on")
+  } else {
+    ride.tab.point_at(css("dialog"), -100.0, 0.0)
+    ride.tab.double_click(css("dialog"))
+  }
+
+  ride.pass(3.0)
+  expect ride.figures() == ["0", "35"] and not ride.tab.is_visible("Roll on")
+}
+
+test "the second half of a double click throws nothing, however long it's held" {
+  tab = open_title()
+  tab.click("Start the parade")
+  var ride = Ride { tab }
+  ride.pass(0.2)
+  tab.pointer_down()
+  ride.pass(1.0)
+  tab.pointer_up()
+  expect ride.figures() == ["0", "36"]
+  tab.pointer_down()
+  tab.pointer_up()
+  expect ride.figures() == ["0", "35"]
+}
+
+test "a press further away, or Space, twirls as soon as a ride starts or resumes" {
+  set_time_limit(120s)
+  var ride = start_ride()
+  ride.throw_at(670.0, 365.0)
+  ride.pass(3.0)
+  expect ride.figures() == ["100", "35"]
+  ride.tab.click("Pause")
+  ride.tab.click("Roll on")
+  ride.tab.key_down("space")
+  ride.pass(1.0)
+  ride.tab.key_up("space")
+  expect (ride.figures()[1], ride.advice()) == ("34", "Wide open!")
 }
