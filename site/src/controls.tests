@@ -1,4 +1,4 @@
-import test_tabs { css, wait }
+import test_tabs { BrowserTab, css, wait }
 import ./rides { Ride, open_title, start_ride }
 
 with test_tabs
@@ -156,4 +156,77 @@ test "a press further away, or Space, twirls as soon as a ride starts or resumes
   ride.pass(1.0)
   ride.tab.key_up("space")
   expect (ride.figures()[1], ride.advice()) == ("34", "Wide open!")
+}
+
+// Everything that a click or a tap can start or resume a ride by.
+type Way = title | roll_on | outside_pause | start_over | ride_again | next_night | from_tour
+
+// Goes to the screen that has this way in. Returns the panel that's there, and a place to press.
+fn go_to(tab: BrowserTab, way: Way) -> (Text, F64, F64) {
+  if way != :title { tab.click("Start the parade") }
+  if way is :roll_on | :outside_pause | :start_over { tab.click("Pause") }
+  if way is :ride_again | :next_night | :from_tour { Ride { tab }.skip_to_end() }
+  if way == :from_tour { tab.click("Stroll back down the street") }
+  (panel, label) = match way {
+    :title => ("section.title", "Start the parade")
+    :roll_on => ("dialog", "Roll on")
+    :outside_pause => return (css("dialog"), 60.0, 380.0)
+    :start_over => ("dialog", "Start over")
+    :ride_again => ("dialog", "Ride again")
+    :next_night => ("dialog", "Next night")
+    :from_tour => ("header", "Ride again")
+  }
+
+  // The middle of the tour's button is where Sound and Pause will be, but its left end isn't.
+  button = tab.bounding_box(label)
+  (css(panel), (button.x + 12.0).round(), (button.y + button.height / 2.0).round())
+}
+
+// Presses and lets go at this place in the window.
+fn click_at(tab: BrowserTab, target: Str, x: F64, y: F64, is_touch: Bool) {
+  box = tab.bounding_box(target)
+  if is_touch {
+    tab.finger_down(target, x - box.x, y - box.y)
+    tab.finger_up()
+  } else {
+    tab.point_at(target, x - box.x, y - box.y)
+    tab.pointer_down()
+    tab.pointer_up()
+  }
+}
+
+test "however a click starts a ride, just the presses in half a second and 30 pixels do nothing" {
+  set_time_limit(120s)
+  (way, is_touch) = (each(Way.all), each(false, true))
+  tab = open_title(is_touch: is_touch)
+  tab.resize(600, 760)
+  tab.set_frame_rate(4)
+  (panel, x, y) = go_to(tab, way)
+  click_at(tab, panel, x, y, is_touch)
+  var left = 36
+  for (later, across, down, throws) in [
+    (0ms, -10.0, 0.0, false),
+    (0ms, -31.0, 0.0, true),
+    (200ms, -18.0, 24.0, false),
+    (0ms, -22.0, 22.0, true),
+    (290ms, -29.0, 0.0, false),
+    (20ms, -29.0, 0.0, true),
+  ] {
+    wait(later)
+    click_at(tab, css("canvas"), x + across, y + down, is_touch)
+    if throws { left -= 1 }
+    expect (across, down, Ride { tab }.figures()[1]) == (across, down, "{left}")
+  }
+}
+
+test "a click that didn't resume the ride holds up no press" {
+  ride = start_ride()
+  ride.tab.click("Pause")
+  ride.tab.click(css("dialog h2"))
+  ride.tab.press("escape")
+  for left in ["35", "34"] {
+    ride.tab.pointer_down()
+    ride.tab.pointer_up()
+    expect ride.figures()[1] == left
+  }
 }
