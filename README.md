@@ -85,6 +85,9 @@ The proofs are mostly about the game's rules. That the page calls those at the r
 **A stray press never closes the results or starts a new ride.** When a ride ends, also by "Skip to the end", the results take no press for 1.5 seconds, and their buttons are dimmed. A press that begins before then does nothing, however late it's let go. Then "Stroll back down the street" has the focus. Results that are opened again from the tour have no wait.
 - Only tested: that early presses do nothing and later ones work, with Space, Enter and Escape, and with the mouse and a finger on each button and outside the panel.
 
+**The second half of a double click never costs a necklace.** After any click or tap that starts or resumes a ride, a press on the street that begins within half a second and 30 pixels of it does nothing, however long it's held. A later press, one further away and Space all twirl at once. Two quick clicks on the street itself are still two throws.
+- Only tested: presses on both sides of each limit, after each way of starting or resuming a ride, with the mouse and with a finger.
+
 **The tour leaves nothing out.** A drag or a scroll chooses the decorated house that's nearest to where the view is heading. If both of its floors are decorated, it chooses the top one left of the house's middle, and the lower one right of it. At exactly the middle, a floor that's already chosen stays, and otherwise it's the top one.
 - Proved: it stops at just the balconies that hold a scoring necklace, once each and in their order, and no drag or scroll loses a stop. Previous and Next move by one stop, aim the view at that balcony, and are available just while there's a stop on that side.
 - Proved: a drag or a scroll chooses its house and its floor by that rule.

@@ -1,6 +1,7 @@
 // A game of throwing necklaces from a carnival float.
 import widgets/shortcuts { Command }
 import ./controls
+import ./double_click
 import ./game
 import ./guide { Guide }
 import ./hud { Hud }
@@ -42,7 +43,8 @@ fn key_down(event: KeyEvent) {
 }
 
 view Page() {
-  <main class="dark" on.keydown={key_down(event)} on.keyup={controls.key_up(event)}>
+  <main class="dark" on.mount={double_click.listen_for_keys()}
+    on.pointerup={double_click.lift(event)} on.keydown={key_down(event)} on.keyup={controls.key_up(event)}>
     <Stage/>
     match game.screen {
       :title => <Title/>

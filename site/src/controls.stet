@@ -1,4 +1,5 @@
 // Aiming, twirling and letting go, with a pointer or the keys.
+import ./double_click
 import ./game
 
 // Whatever began a twirl is the only thing that can end it, so a second finger or a stray click
@@ -18,7 +19,7 @@ var steering_seconds = 0.0
 pub live aim = game.camera.point_at(@across, @down)
 
 pub fn press(event: PointerEvent) {
-  if event.button != 0 or @grip is not none { return }
+  if event.button != 0 or @grip is not none or double_click.is_second_half(event) { return }
   take_hold(:pointer(event.id))
   move(event)
 }

@@ -201,6 +201,9 @@ test "however a click starts a ride, just the presses in half a second and 30 pi
   tab = open_title(is_touch: is_touch)
   tab.resize(600, 760)
   tab.set_frame_rate(4)
+
+  // Otherwise a panel may still be sliding in, and the click lands a little off its mark.
+  tab.set_reduced_motion(true)
   (panel, x, y) = go_to(tab, way)
   click_at(tab, panel, x, y, is_touch)
   var left = 36
