@@ -38,6 +38,7 @@ It's written in Stet, whose pages are experimental. It has only been tried in Ch
 
     stet run --watch    # serves it at http://127.0.0.1:8080
     stet test           # runs the tests, some of them in Chromium
+    stet test --scripts # also tries the built site with large text
     stet prove          # proves the claims
     stet release        # writes the site to site/dist
 
@@ -88,6 +89,9 @@ The proofs are mostly about the game's rules. That the page calls those at the r
 **The second half of a double click never costs a necklace.** After any click or tap that starts or resumes a ride, a press on the street that begins within half a second and 30 pixels of it does nothing, however long it's held. A later press, one further away and Space all twirl at once. Two quick clicks on the street itself are still two throws.
 - Only tested: presses on both sides of each limit, after each way of starting or resuming a ride, with the mouse and with a finger.
 
+**Every control can be reached, with large text too.** On every screen, each control and figure is whole, inside the window and clear of the others. A panel may scroll up and down, but never sideways. That's for windows from 260 by 533 or 533 by 260 with the usual font, and from 360 by 740 or 740 by 360 with a browser font size of up to 24.
+- Only tested: each screen, with long words on it, in 80 windows and font sizes that include those limits, and a whole ride by finger in four of them.
+
 **The tour leaves nothing out.** A drag or a scroll chooses the decorated house that's nearest to where the view is heading. If both of its floors are decorated, it chooses the top one left of the house's middle, and the lower one right of it. At exactly the middle, a floor that's already chosen stays, and otherwise it's the top one.
 - Proved: it stops at just the balconies that hold a scoring necklace, once each and in their order, and no drag or scroll loses a stop. Previous and Next move by one stop, aim the view at that balcony, and are available just while there's a stop on that side.
 - Proved: a drag or a scroll chooses its house and its floor by that rule.
@@ -112,6 +116,7 @@ It's also proved that throwing, moving the parade on and judging the catches nev
 - A catch's words count as newer than those of the wish that it grants, so the wish's make way. A wish doesn't change the line of advice, and losing one has no sound but the slip's.
 - The queue goes on past its 36th necklace, so purple never runs out, and all 36 throws can be purple.
 - "Purple" is at the bottom right, above the advice. It acts as a finger or the mouse goes down, and has no sound or advice of its own. While paused it's behind the panel, so a click there closes the pause, as any click outside the panel does, and brings no necklace.
+- In a narrow window, Sound and Pause go below the figures, and the tour's "Ride again" below its points.
 - The title screen mentions V with the other keys, which a touch screen leaves out.
 - The title screen's signs show the chosen night. Choosing one announces nothing.
 - The loop opens and shuts faster as the street goes on. The street is the same on every ride, apart from its wishes.
@@ -126,5 +131,6 @@ It's also proved that throwing, moving the parade on and judging the catches nev
 - site/src/rules/ has the street, the physics, the scoring, the wishes and the records, with no vars or views. The beads move in three dimensions. Start with parade.stet, catches.stet, ironwork.stet and wishes.stet.
 - site/src/paint/ draws the picture, and site/src/sound/ makes the music. There are no recordings, and the only picture file is the icon.
 - The files in site/src/ itself have the state, the controls and the screens.
+- The scripts in test/ drive Chromium themselves, since a page test can't set the browser's font size.
 
 It uses Stet's look, icons, dialog, shortcuts and extra/gestures. It leaves out extra/zoomable, which pans a picture of fixed size, since the street is redrawn through a moving camera, and toasts, since a catch is announced beside its necklace. The nights are radio buttons and not tabs, since they have no panels. The arrows and Space don't go through shortcuts, which doesn't report a key being let go.

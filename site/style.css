@@ -11,6 +11,10 @@
   --edge: rgb(255 201 51 / 0.35);
 }
 
+/* The layout changes at widths and heights in em, which follow the browser's font size. The
+   smallest window is then 15em by 30.8em, either way up. What's hidden goes by pixels, so that
+   large text loses nothing. */
+
 body {
   background: #150a2b;
   overflow: hidden;
@@ -52,6 +56,8 @@ button {
   font-size: 0.95rem;
 }
 
+.panel button { white-space: normal; }
+
 button:hover:enabled { background: #41237a; }
 button:focus-visible { outline: 2px solid var(--cream); outline-offset: 2px; }
 
@@ -83,4 +89,9 @@ dialog::backdrop { background: rgb(12 4 32 / 0.3); backdrop-filter: none; }
 dialog h2 {
   color: var(--gold);
   font: italic 700 1.8rem/1.15 var(--font-heading);
+}
+
+@media (max-width: 20em) {
+  dialog.panel { padding: 1rem 0.8rem; }
+  dialog h2 { font-size: 1.5rem; }
 }

@@ -43,8 +43,13 @@ fn key_down(event: KeyEvent) {
 }
 
 view Page() {
-  <main class="dark" on.mount={double_click.listen_for_keys()}
-    on.pointerup={double_click.lift(event)} on.keydown={key_down(event)} on.keyup={controls.key_up(event)}>
+  <main
+    class="dark"
+    on.mount={double_click.listen_for_keys()}
+    on.pointerup={double_click.lift(event)}
+    on.keydown={key_down(event)}
+    on.keyup={controls.key_up(event)}
+  >
     <Stage/>
     match game.screen {
       :title => <Title/>

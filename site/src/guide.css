@@ -2,6 +2,8 @@ header {
   position: absolute;
   inset: 0.75rem 0.75rem auto;
   display: flex;
+  flex-wrap: wrap;
+  justify-content: end;
   align-items: center;
   gap: 0.5rem;
   pointer-events: none;
@@ -69,5 +71,15 @@ nav button:enabled[aria-current="true"] { background: var(--gold); }
 
 @media (max-height: 560px) {
   nav { display: none; }
+}
+
+@media (max-height: 35em) {
   .guide { max-width: 28rem; padding-block: 0.25rem; }
+}
+
+/* There's no room for the caption between the buttons, so it goes above them. */
+@media (max-width: 19em) {
+  .guide { grid-template-columns: 1fr auto; padding-block: 0.5rem; }
+  [role="status"] { grid-area: 1 / 1 / 2 / -1; }
+  h2 { font-size: 1.1rem; }
 }

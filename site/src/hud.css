@@ -2,15 +2,19 @@
   position: absolute;
   inset: 0.75rem 0.75rem auto;
   display: flex;
+  flex-wrap: wrap;
   align-items: start;
   gap: 0.5rem;
   pointer-events: none;
 }
 
+/* The buttons go below the figures if there's no room beside them. */
+.buttons { display: flex; gap: inherit; margin-left: auto; }
+
 dl {
   display: flex;
   gap: 1.4rem;
-  margin: 0 auto 0 0;
+  margin: 0;
   padding: 0.4rem 1rem 0.35rem;
   border: 1px solid var(--edge);
   border-radius: 0.9rem;
@@ -83,14 +87,19 @@ footer {
   text-align: center;
 }
 
-@media (max-width: 760px) {
+@media (max-width: 47.5em) {
   footer { --advice-lines: 2; }
 }
 
-@media (max-width: 440px) {
+@media (max-width: 27.5em) {
   .hud { inset-inline: 0.5rem; gap: 0.35rem; }
   dl { gap: max(0.5rem, 10vw - 1.55rem); padding-inline: 0.6rem; }
   dt { font-size: 0.62rem; letter-spacing: 0.03em; }
   dd { font-size: 1.25rem; }
   footer { --advice-lines: 3; }
+}
+
+@media (max-width: 19em) {
+  footer { --advice-lines: 4; inset-inline: 0.5rem; font-size: 0.9rem; }
+  .advice { padding-inline: 0.6rem; }
 }

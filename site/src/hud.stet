@@ -18,18 +18,20 @@ pub view Hud() {
       max="100"
       value={(game.parade.progress() * 100.0).round()}
     ></progress>
-    <button
-      class="round"
-      aria-label="Sound"
-      title="Sound (M)"
-      aria-pressed={not speaker.is_muted}
-      on.click={speaker.toggle()}
-    >
-      <Icon name={if speaker.is_muted { icons.volume_x } else { icons.volume_2 }}/>
-    </button>
-    <button class="round" aria-label="Pause" title="Pause (P)" on.click={pause.pause()}>
-      <Icon name={icons.pause}/>
-    </button>
+    <div class="buttons">
+      <button
+        class="round"
+        aria-label="Sound"
+        title="Sound (M)"
+        aria-pressed={not speaker.is_muted}
+        on.click={speaker.toggle()}
+      >
+        <Icon name={if speaker.is_muted { icons.volume_x } else { icons.volume_2 }}/>
+      </button>
+      <button class="round" aria-label="Pause" title="Pause (P)" on.click={pause.pause()}>
+        <Icon name={icons.pause}/>
+      </button>
+    </div>
   </header>
   <footer>
     <PurpleButton/>

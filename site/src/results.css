@@ -15,7 +15,7 @@ p, h2, dl, .totals, .bests, .gilt { grid-column: 1 / -1; }
 
 .night { color: var(--cream); }
 
-.totals { display: flex; justify-content: space-evenly; gap: 1rem; }
+.totals { display: flex; flex-wrap: wrap; justify-content: space-evenly; gap: 0.4rem 1rem; }
 .totals p { margin: 0; color: var(--cream); }
 
 .totals b {
@@ -37,7 +37,11 @@ dl {
 dt { color: var(--faint); font-size: 0.8rem; }
 dd { margin: 0; font: 700 1.3rem var(--font-heading); }
 
-@media (max-height: 460px) {
+@media (max-width: 20em) {
+  button { grid-column: 1 / -1; }
+}
+
+@media (max-height: 28.75em) {
   dialog.panel {
     grid-template-columns: auto auto auto;
     gap: 0.4rem;

@@ -42,8 +42,9 @@ b, li::marker { color: var(--gold); }
 
 dl {
   display: flex;
+  flex-wrap: wrap;
   justify-content: space-between;
-  gap: 0.6rem;
+  gap: 0.3rem 0.6rem;
   padding-block: 0.7rem;
   border-block: 1px solid var(--edge);
 }
@@ -59,6 +60,7 @@ legend { margin: 0 0 0.5rem; padding: 0; font-size: 0.95rem; font-weight: 400; l
 .nights label {
   position: relative;
   flex: 1 1 30%;
+  min-width: fit-content;
   display: block;
   min-height: 2.75rem;
   margin: 0;
@@ -104,13 +106,13 @@ legend { margin: 0 0 0.5rem; padding: 0; font-size: 0.95rem; font-weight: 400; l
 }
 
 .keys, .best { color: var(--faint); font-size: 0.82rem; text-align: center; }
-.keys span { white-space: nowrap; }
+.keys span { display: inline-block; }
 
 @media (pointer: coarse) {
   .keys { display: none; }
 }
 
-@media (max-width: 700px), (max-height: 740px) {
+@media (max-width: 43.75em), (max-height: 46.25em) {
   .title { gap: 0.6rem; padding: 1rem 1.2rem; }
   h1 { font-size: 2.1rem; }
   dl { padding-block: 0.4rem; }
@@ -120,12 +122,12 @@ legend { margin: 0 0 0.5rem; padding: 0; font-size: 0.95rem; font-weight: 400; l
   .lead { display: none; }
 }
 
-@media (max-width: 700px) {
+@media (max-width: 43.75em) {
   .title { inset: 0.6rem 0.6rem auto; translate: none; width: auto; }
 }
 
 /* A phone on its side has room for two columns, but not for one long one. */
-@media (min-width: 560px) and (max-height: 500px) {
+@media (min-width: 35em) and (max-height: 31.25em) {
   .title {
     grid-template-columns: 1fr 1fr;
     align-items: center;
@@ -144,6 +146,6 @@ legend { margin: 0 0 0.5rem; padding: 0; font-size: 0.95rem; font-weight: 400; l
   .best + .keys { grid-column: 1 / -1; }
 }
 
-@media (min-width: 701px) and (max-height: 500px) {
-  .title { width: 42rem; }
+@media (width > 43.75em) and (max-height: 31.25em) {
+  .title { width: min(42rem, 100% - 3rem); }
 }
