@@ -1,0 +1,75 @@
+#!/usr/bin/env node
+// The words for a catch or a wish are inside the window, and nothing on top of the street hides them.
+import assert from "node:assert/strict";
+import { withBrowser } from "./browser.mjs";
+
+// This runs in the page. After each frame, it compares the words that were painted with the page.
+function watchWords() {
+  const { strokeText } = CanvasRenderingContext2D.prototype;
+  let painted = [];
+  CanvasRenderingContext2D.prototype.strokeText = function (text, x, y) {
+    const [ink, edge, matrix] = [this.measureText(text), this.lineWidth / 2, this.getTransform()];
+    const from = matrix.transformPoint({
+      x: x - ink.actualBoundingBoxLeft - edge,
+      y: y - ink.actualBoundingBoxAscent - edge,
+    });
+    const to = matrix.transformPoint({
+      x: x + ink.actualBoundingBoxRight + edge,
+      y: y + ink.actualBoundingBoxDescent + edge,
+    });
+
+    painted.push({ text, left: from.x, top: from.y, right: to.x, bottom: to.y });
+    strokeText.call(this, text, x, y);
+  };
+
+  const overlap = (a, b) => a.left < b.right && b.left < a.right && a.top < b.bottom && b.top < a.bottom;
+  const isSeeThrough = (part) => getComputedStyle(part).backgroundColor === "rgba(0, 0, 0, 0)";
+  const playFrame = nextFrame;
+  window.seen = { frames: {}, faults: [] };
+  window.nextFrame = async () => {
+    painted = [];
+    await playFrame();
+    const covers = [...document.querySelectorAll("main :not(canvas)")]
+      .filter((part) => part.childElementCount === 0 || !isSeeThrough(part));
+    for (const [i, words] of painted.entries()) {
+      const fault = (what) => seen.faults.push(`"${words.text}" ${what}`);
+      seen.frames[words.text] = (seen.frames[words.text] ?? 0) + 1;
+      if (words.left < 0 || words.top < 0 || words.right > innerWidth || words.bottom > innerHeight) {
+        fault("is off the window");
+      }
+
+      if (painted.slice(0, i).some((other) => overlap(words, other))) fault("overlaps other words");
+      const cover = covers.find((part) => overlap(words, part.getBoundingClientRect()));
+      if (cover) fault(`is behind <${cover.localName}> "${cover.ariaLabel ?? cover.textContent}"`);
+    }
+  };
+}
+
+// Returns how many frames each message was painted in.
+async function watchRide(open, [width, height, font], ride) {
+  const page = await open({ width, height, font });
+  await page.startRide();
+  await page.run(watchWords);
+  await ride(page);
+  const { frames, faults } = await page.run(() => seen);
+  for (const fault of new Set(faults)) {
+    console.error(`${width} by ${height}, font ${font}: ${fault}`);
+    process.exitCode = 1;
+  }
+
+  await page.close();
+  return frames;
+}
+
+await withBrowser(async (open) => {
+  const frames = await watchRide(open, [800, 390, 16], async (page) => {
+    await page.pass(12);
+    await page.throwAt(910, 155);
+    await page.pass(5);
+    assert.deepEqual(await page.texts(".hud .score dd"), ["100"]);
+    assert.match((await page.texts(".advice"))[0], /^A ringer at Hotel Magnolia/);
+  });
+
+  // The words last for 1.8 seconds, and don't go early.
+  assert.deepEqual(frames, { "Ringer! +100": 18 });
+});
