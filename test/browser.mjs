@@ -174,12 +174,17 @@ class Page {
   async throwAt(x, y) {
     const scale = Math.min(this.height / 760, this.width / 560);
     const float = 200 + 58 * (this.seconds + 1 - 0.4);
-    await this.touch({
+    await this.throwInWindow({
       x: (x - float) * scale + 0.3 * this.width,
       y: y * scale + 0.62 * (this.height - 760 * scale),
     });
+  }
 
+  // The twirl begins in the middle of the window, since there may be a button at the place.
+  async throwInWindow(place) {
+    await this.touch({ x: this.width / 2, y: this.height / 2 });
     await this.pass(1);
+    await this.send("Input.dispatchTouchEvent", { type: "touchMove", touchPoints: [place] });
     await this.touch();
   }
 

@@ -72,4 +72,20 @@ await withBrowser(async (open) => {
 
   // The words last for 1.8 seconds, and don't go early.
   assert.deepEqual(frames, { "Ringer! +100": 18 });
+
+  // A wish is granted, and then throws go all over the window while the advice comes and goes.
+  for (const size of [[800, 390, 16], [533, 260, 16], [740, 360, 24], [360, 740, 24]]) {
+    const messages = await watchRide(open, size, async (page) => {
+      await page.pass(2);
+      for (const x of [470, 570, 670]) await page.throwAt(x, 365);
+      for (let i = 0; i < 20; i++) {
+        const [across, down] = [[0.99, 0.4, 0.9, 0.1, 0.7][i % 5], [0.2, 0.48, 0.2, 0.8][i % 4]];
+        await page.throwInWindow({ x: across * page.width, y: down * page.height });
+      }
+
+      await page.pass(4);
+    });
+
+    for (const message of ["Ringer! +100", "Wish granted!", "Miss"]) assert.ok(messages[message]);
+  }
 });

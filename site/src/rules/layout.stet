@@ -7,14 +7,15 @@ pub data Area { across: Span, down: Span }
 // `home` is where some words would like to be, and `shift` is how far from it they were last put.
 pub data Label { home: Area, shift: Spot }
 
-// `labels` has the newest first. Each gets a place in turn, until one finds no room.
-pub fn arrange(labels: [Label], window: Area) -> List<Area> {
+// `labels` has the newest first. Each gets a place in turn, until one finds no room. `covers` are
+// the things on top of the street.
+pub fn arrange(labels: [Label], window: Area, covers: [Area] = []) -> List<Area> {
   claim result.size <= labels.size
-  claim every i, place in result { can_be_read(place, window, result[..i]) }
+  claim every i, place in result { can_be_read(place, window, covers, result[..i]) }
 
   // Words only move or go if they couldn't be read at home, and never for older ones.
   claim every i, label in labels {
-    if i <= result.size and can_be_read(label.home, window, result[..i]) {
+    if i <= result.size and can_be_read(label.home, window, covers, result[..i]) {
       i < result.size and identical(result[i], label.home)
     }
   }
@@ -30,8 +31,8 @@ pub fn arrange(labels: [Label], window: Area) -> List<Area> {
 
 // The nearest free place is always level with home or up against other words, in each direction.
 fn find_room(label: Label, window: Area, taken: [Area]) -> Area? {
-  claim if result is some(place) { can_be_read(place, window, taken) }
-  claim if can_be_read(label.home, window, taken) { identical(result, some(label.home)) }
+  claim if result is some(place) { is_in_the_open(place, window, taken) }
+  claim if is_in_the_open(label.home, window, taken) { identical(result, some(label.home)) }
 
   across = label.home.across.moved_into(window.across)
   down = label.home.down.moved_into(window.down)
@@ -81,8 +82,12 @@ fn Span.choices(self, others: [Span]) -> List<Span> {
   [self] + others.flat_map(other => [@ending_at(other.low), @starting_at(other.high)])
 }
 
+spec fn can_be_read(place: Area, window: Area, covers: [Area], newer: [Area]) -> Bool {
+  is_in_the_open(place, window, covers) and is_in_the_open(place, window, newer)
+}
+
 // The place is wholly in the window, and wholly to one side of each of the others.
-spec fn can_be_read(place: Area, window: Area, others: [Area]) -> Bool {
+spec fn is_in_the_open(place: Area, window: Area, others: [Area]) -> Bool {
   (across, down) = (place.across, place.down)
   window.across.low <= across.low
     and across.high <= window.across.high

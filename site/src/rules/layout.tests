@@ -14,6 +14,7 @@ const small_window = area(0, 0, side, side)
 type Start = Int where -8 <= it <= 16
 type Length = Int where 1 <= it <= 7
 data Words { left: Start, top: Start, width: Length, height: Length }
+type Covers = List<Words> where it.size <= 4
 
 // Every place of this size that's in the window and covers none of the others.
 fn free_places(words: Words, others: [Area]) -> List<Area> {
@@ -37,7 +38,10 @@ fn apart(a: Area, b: Area) -> F64 { (a.across.low - b.across.low).hypot(a.down.l
 
 test "words keep their size, take the nearest free place, and only go if there's none" (
   all: List<Words>,
+  on_top: Covers,
 ) {
+  covers = on_top.map(cover => area(cover.left, cover.top, cover.width, cover.height))
+
   // Each was last at the place in the window that's nearest its home, as if it had been alone.
   homes = all.map(words => area(words.left, words.top, words.width, words.height))
   alone = List.filled_by(all.size, i => {
@@ -46,14 +50,16 @@ test "words keep their size, take the nearest free place, and only go if there's
 
   labels =
     List.filled_by(all.size, i => Label { home: homes[i], shift: alone[i].shift_from(homes[i]) })
-  places = arrange(labels, small_window)
+  places = arrange(labels, small_window, covers: covers)
   for i, place in places {
-    free = free_places(all[i], places[..i])
+    free = free_places(all[i], covers + places[..i])
     expect free.has(place)
     expect free.all(other => apart(place, alone[i]) <= apart(other, alone[i]) + 1e-9)
   }
 
-  if places.size < all.size { expect free_places(all[places.size], places).is_empty() }
+  if places.size < all.size {
+    expect free_places(all[places.size], covers + places).is_empty()
+  }
 }
 
 test "when there's no room, it's the oldest words that go, even if they're the smallest" {
