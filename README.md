@@ -97,9 +97,9 @@ The proofs are mostly about the game's rules. That the page calls those at the r
 - Proved: a drag or a scroll chooses its house and its floor by that rule.
 - Only tested: that the view gets there, how far a drag or a scroll moves it, and that a slow one from end to end names every decorated balcony once, in the order that Next or Previous would.
 
-**The words that pop up for a catch or a wish can be read.** During a ride they stay wholly inside the window, as near their necklace or balcony as that allows, and never overlap. The newest keeps its place, and older ones make way. If there's no room the oldest goes early, though its confetti and cheering carry on. They can still be hidden behind the figures, the buttons or the line of advice, above all on a phone that's on its side.
-- Proved: the space that's set aside for each message is inside the window and clear of the others. A message isn't moved or dropped if it fits where it is, clear of newer ones, unless a newer one found no room.
-- Only tested: that the space is large enough and is the nearest that's free, that the words are drawn in it, and that a message that doesn't fit is moved, if there's room, and not dropped.
+**The words that pop up for a catch or a wish can be read.** During a ride they stay wholly inside the window, and clear of the figures, the buttons, the advice and each other, as near their necklace or balcony as that allows. The newest keeps its place, and older ones make way. If there's no room the oldest goes early, though its confetti and cheering carry on. Signs can still pass behind the figures.
+- Proved: the space that's set aside for each message is inside the window, and clear of the others and of each box that's said to cover the street. A message isn't moved or dropped if it fits where it is, clear of those boxes and of newer ones, unless a newer one found no room.
+- Only tested: that those boxes are where the figures, the buttons and the advice are in that frame, that the space is large enough and is the nearest that's free, that the words are drawn in it, and that a message that doesn't fit is moved, if there's room, and not dropped.
 
 It's also proved that throwing, moving the parade on and judging the catches never panic. The other proofs are about calls that return, and those about painting rely on Stet's experimental model of a page. The tests play the sounds but can't hear them.
 
@@ -122,7 +122,7 @@ It's also proved that throwing, moving the parade on and judging the catches nev
 - The loop opens and shuts faster as the street goes on. The street is the same on every ride, apart from its wishes.
 - Only the best score, the nights' records and whether the sound is on outlast a reload. They're kept in the browser.
 - The keyboard moves the tour from stop to stop only.
-- Words that make way take the nearest free place, but keep to the side that they're on unless another is much nearer. On the title and the tour, they don't look for room at all.
+- Words that make way take the nearest free place, but keep to the side that they're on unless another is much nearer. On the title and the tour, they don't look for room at all, and the pause panel and the results can cover them.
 - A key that's held down acts just once, apart from the arrows and Tab.
 - Pausing, or leaving the window, ends a twirl without spending the necklace.
 
@@ -131,6 +131,6 @@ It's also proved that throwing, moving the parade on and judging the catches nev
 - site/src/rules/ has the street, the physics, the scoring, the wishes and the records, with no vars or views. The beads move in three dimensions. Start with parade.stet, catches.stet, ironwork.stet and wishes.stet.
 - site/src/paint/ draws the picture, and site/src/sound/ makes the music. There are no recordings, and the only picture file is the icon.
 - The files in site/src/ itself have the state, the controls and the screens.
-- The scripts in test/ drive Chromium themselves, since a page test can't set the browser's font size.
+- The scripts in test/ drive Chromium themselves, since a page test can't set the browser's font size, or see what's painted behind an element.
 
 It uses Stet's look, icons, dialog, shortcuts and extra/gestures. It leaves out extra/zoomable, which pans a picture of fixed size, since the street is redrawn through a moving camera, and toasts, since a catch is announced beside its necklace. The nights are radio buttons and not tabs, since they have no panels. The arrows and Space don't go through shortcuts, which doesn't report a key being let go.

@@ -1,5 +1,7 @@
 // Tells the player what has just happened, beside the necklace or the balcony, in a line of text
 // and by a sound.
+import browser
+import ./hud
 import ./paint/flourishes { Callout, callout_seconds }
 import ./paint/pen { Pen }
 import ./rules/camera { Camera, Spot, spot_of }
@@ -60,9 +62,31 @@ fn place_of(subject: Subject, necklaces: [Necklace]) -> Spot {
 
 // Moves the words to where they can be read. The pen has to be looking through the camera.
 pub fn make_room(pen: Pen, camera: Camera) {
+  if @callouts.is_empty() { return }
   homes = @callouts.map(callout => flourishes.home_of(pen, callout))
-  flourishes.fit_words(edit @callouts, homes, Area {
+  window = Area {
     across: Span { low: camera.left, high: camera.right() },
     down: Span { low: camera.top, high: camera.bottom() },
-  })
+  }
+
+  flourishes.fit_words(
+    edit @callouts,
+    homes,
+    window,
+    hud.boxes().map(box => area_behind(box, camera)),
+  )
+}
+
+// The part of the picture that's behind this part of the window.
+fn area_behind(box: DOMRect, camera: Camera) -> Area {
+  Area {
+    across: Span {
+      low: camera.left + box.left / camera.scale,
+      high: camera.left + box.right / camera.scale,
+    },
+    down: Span {
+      low: camera.top + box.top / camera.scale,
+      high: camera.top + box.bottom / camera.scale,
+    },
+  }
 }

@@ -1,4 +1,5 @@
 // The figures along the top of the window, and the Purple button and the advice along the bottom.
+import browser
 import icons { Icon }
 import math { tau }
 import ./announcer
@@ -37,6 +38,12 @@ pub view Hud() {
     <PurpleButton/>
     <p class="advice" role="status">{announcer.message}</p>
   </footer>
+}
+
+// Where each part of the Hud is in the window. There are none while it isn't drawn.
+pub fn boxes() -> List<DOMRect> {
+  document.query_selector_all(".hud dl, .hud progress, .hud button, .purple, .advice")
+    .map(part => part.get_bounding_client_rect())
 }
 
 // A pointer acts as it goes down, since there's no click if the other thumb starts a twirl before

@@ -50,6 +50,9 @@ fn animate(canvas: HTMLCanvasElement) {
     controls.steer(seconds)
     game.advance(seconds)
     last_frame = now
+
+    // A catch changes the figures and the advice, and its words have to keep clear of the new ones.
+    await next_draw()
   }
 }
 

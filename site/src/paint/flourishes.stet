@@ -49,7 +49,7 @@ pub fn home_of(pen: Pen, callout: Callout) -> Area {
 }
 
 // `homes` has one for each callout, and the newest is last.
-pub fn fit_words(edit callouts: List<Callout>, homes: [Area], window: Area) {
+pub fn fit_words(edit callouts: List<Callout>, homes: [Area], window: Area, covers: [Area]) {
   var labels = List<Label>()
   for i, callout in reverse callouts {
     // Words that have gone don't come back, and all the older ones went with them.
@@ -57,7 +57,7 @@ pub fn fit_words(edit callouts: List<Callout>, homes: [Area], window: Area) {
     labels.push(Label { home: homes[i], shift })
   }
 
-  places = layout.arrange(labels, window)
+  places = layout.arrange(labels, window, covers)
   for i, label in labels {
     callouts[callouts.size - 1 - i].shift = places.get(i).map(place => place.shift_from(label.home))
   }

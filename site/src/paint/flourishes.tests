@@ -22,7 +22,7 @@ test "the oldest words go for good when there's no room, but their balcony goes 
     (119.0, [none, some(40.0), some(0.0)]),
     (120.0, [none, some(40.0), some(0.0)]),
   ] {
-    fit_words(edit callouts, homes, rows(0.0, height))
+    fit_words(edit callouts, homes, rows(0.0, height), [])
     expect callouts.map(callout => callout.shift?.y) == shifts
     expect cheer_on(0, callouts) == 1.0
   }

@@ -9,7 +9,7 @@ pub data Label { home: Area, shift: Spot }
 
 // `labels` has the newest first. Each gets a place in turn, until one finds no room. `covers` are
 // the things on top of the street.
-pub fn arrange(labels: [Label], window: Area, covers: [Area] = []) -> List<Area> {
+pub fn arrange(labels: [Label], window: Area, covers: [Area]) -> List<Area> {
   claim result.size <= labels.size
   claim every i, place in result { can_be_read(place, window, covers, result[..i]) }
 
@@ -20,16 +20,16 @@ pub fn arrange(labels: [Label], window: Area, covers: [Area] = []) -> List<Area>
     }
   }
 
-  var places = List<Area>()
+  var taken: List<Area> = covers
   for label in labels {
-    place = find_room(label, window, places) else break
-    places.push(place)
+    place = find_room(label, window, taken) else break
+    taken.push(place)
   }
 
-  places
+  taken[covers.size..]
 }
 
-// The nearest free place is always level with home or up against other words, in each direction.
+// The nearest free place is always level with home or up against something, in each direction.
 fn find_room(label: Label, window: Area, taken: [Area]) -> Area? {
   claim if result is some(place) { is_in_the_open(place, window, taken) }
   claim if is_in_the_open(label.home, window, taken) { identical(result, some(label.home)) }

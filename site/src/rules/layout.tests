@@ -50,7 +50,7 @@ test "words keep their size, take the nearest free place, and only go if there's
 
   labels =
     List.filled_by(all.size, i => Label { home: homes[i], shift: alone[i].shift_from(homes[i]) })
-  places = arrange(labels, small_window, covers: covers)
+  places = arrange(labels, small_window, covers)
   for i, place in places {
     free = free_places(all[i], covers + places[..i])
     expect free.has(place)
@@ -64,16 +64,16 @@ test "words keep their size, take the nearest free place, and only go if there's
 
 test "when there's no room, it's the oldest words that go, even if they're the smallest" {
   labels = [area(0, 0, 12, 5), area(0, 0, 12, 5), area(0, 0, 12, 5), area(0, 11, 1, 1)].map(fresh)
-  expect arrange(labels, small_window) == [area(0, 0, 12, 5), area(0, 5, 12, 5)]
+  expect arrange(labels, small_window, []) == [area(0, 0, 12, 5), area(0, 5, 12, 5)]
 }
 
 test "words that have made way keep to their side, until their own place is free" {
   window = area(0, 0, 100, 100)
   (newest, home) = (area(0, 50, 100, 10), area(0, 51, 100, 10))
   older = Label { home, shift: Spot { x: 0.0, y: -11.0 } }
-  expect arrange([fresh(newest), older], window) == [newest, area(0, 40, 100, 10)]
-  expect arrange([fresh(newest), fresh(home)], window) == [newest, area(0, 60, 100, 10)]
-  expect arrange([older], window) == [home]
+  expect arrange([fresh(newest), older], window, []) == [newest, area(0, 40, 100, 10)]
+  expect arrange([fresh(newest), fresh(home)], window, []) == [newest, area(0, 60, 100, 10)]
+  expect arrange([older], window, []) == [home]
 }
 
 test "rounding doesn't lose any of a ride's words, wherever the float is" (step: u16) {
@@ -88,5 +88,5 @@ test "rounding doesn't lose any of a ride's words, wherever the float is" (step:
     down: Span { low: 300.3, high: 338.9 },
   }
 
-  expect arrange(List.filled(36, fresh(home)), window).size == 36
+  expect arrange(List.filled(36, fresh(home)), window, []).size == 36
 }
