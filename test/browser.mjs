@@ -74,7 +74,8 @@ class Page {
   // How long the float has been rolling.
   seconds = 0;
 
-  static async open(send, url, { width, height, font = 16, isHighContrast = false, stored = {} }) {
+  // `contrast` is "light" or "dark" for that theme of high contrast.
+  static async open(send, url, { width, height, font = 16, contrast, stored = {} }) {
     const { browserContextId } = await send("Target.createBrowserContext");
     const { targetId } = await send("Target.createTarget", { url: "about:blank", browserContextId });
     const { sessionId } = await send("Target.attachToTarget", { targetId, flatten: true });
@@ -86,7 +87,8 @@ class Page {
     await page.send("Emulation.setFocusEmulationEnabled", { enabled: true });
     await page.send("Emulation.setEmulatedMedia", {
       features: [
-        { name: "forced-colors", value: isHighContrast ? "active" : "none" },
+        { name: "forced-colors", value: contrast ? "active" : "none" },
+        { name: "prefers-color-scheme", value: contrast ?? "light" },
         { name: "prefers-reduced-motion", value: "reduce" },
       ],
     });

@@ -47,10 +47,20 @@ async function expectMap(page, current, others) {
   assert.ok(ink[current] > Math.max(...decorated) + 0.15, "the current balcony looks like another");
 }
 
-await withBrowser(async (open) => {
-  const page = await open({ width: 1000, height: 760, isHighContrast: true });
-  const [before, after] = [await choose(page, "Friday"), await choose(page, "Sunday")];
-  assert.ok(after[2] > before[2] + 0.03, "Sunday has no mark");
+// Each night in turn gains a mark, and no other has one.
+async function tryNights(page) {
+  const nights = ["Friday", "Saturday", "Sunday", "Lundi Gras", "Mardi Gras"];
+  const inks = [];
+  for (const night of nights) inks.push(await choose(page, night));
+  for (const [i, night] of nights.entries()) {
+    const unchosen = inks.filter((_, chosen) => chosen !== i).map((ink) => ink[i]);
+    assert.ok(Math.max(...unchosen) - Math.min(...unchosen) < 0.005, `${night} changes with another`);
+    assert.ok(inks[i][i] > unchosen[0] + 0.03, `${night} has no mark`);
+  }
+}
+
+async function tryMap(page) {
+  await page.tap("Sunday");
   await page.startRide();
   await page.throwAt(670, 365);
   await page.throwAt(910, 155);
@@ -59,4 +69,24 @@ await withBrowser(async (open) => {
   await page.tap("Stroll back down the street");
   assert.deepEqual(await page.texts(".guide h2"), ["Hotel Magnolia"]);
   await expectMap(page, 1, [0]);
+
+  // A finger leaves what it has tapped hovered, as a mouse does.
+  await page.tap("Café Lagniappe");
+  await expectMap(page, 0, [1]);
+  await page.run(() => document.querySelector("[aria-label='Next balcony']").click());
+  await expectMap(page, 1, [0]);
+}
+
+await withBrowser(async (open) => {
+  for (const contrast of ["light", "dark"]) {
+    for (const attempt of [tryNights, tryMap]) {
+      const page = await open({ width: 1000, height: 760, contrast });
+      await attempt(page).catch((error) => {
+        console.error(`${contrast} high contrast: ${error.message}`);
+        process.exitCode = 1;
+      });
+
+      await page.close();
+    }
+  }
 });
