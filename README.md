@@ -38,7 +38,7 @@ It's written in Stet, whose pages are experimental. It has only been tried in Ch
 
     stet run --watch    # serves it at http://127.0.0.1:8080
     stet test           # runs the tests, some of them in Chromium
-    stet test --scripts # also tries the built site with large text
+    stet test --scripts # also tries the built site with large text and high contrast
     stet prove          # proves the claims
     stet release        # writes the site to site/dist
 
@@ -92,6 +92,9 @@ The proofs are mostly about the game's rules. That the page calls those at the r
 **Every control can be reached, with large text too.** On every screen, each control and figure is whole, inside the window and clear of the others. A panel may scroll up and down, but never sideways. That's for windows from 260 by 533 or 533 by 260 with the usual font, and from 360 by 740 or 740 by 360 with a browser font size of up to 24.
 - Only tested: each screen, with long words on it, in 80 windows and font sizes that include those limits, and a whole ride by finger in four of them.
 
+**The chosen night and the tour's map can be read without their colors.** The chosen night has a tick, and in high contrast a thick border too. There the map shows a bare balcony dotted, a decorated one with a thick outline, and the current one filled. A window that's 560 pixels high or less has no map.
+- Only tested: each night's mark and the map's three looks, in a light and a dark theme of high contrast.
+
 **The tour leaves nothing out.** A drag or a scroll chooses the decorated house that's nearest to where the view is heading. If both of its floors are decorated, it chooses the top one left of the house's middle, and the lower one right of it. At exactly the middle, a floor that's already chosen stays, and otherwise it's the top one.
 - Proved: it stops at just the balconies that hold a scoring necklace, once each and in their order, and no drag or scroll loses a stop. Previous and Next move by one stop, aim the view at that balcony, and are available just while there's a stop on that side.
 - Proved: a drag or a scroll chooses its house and its floor by that rule.
@@ -131,6 +134,6 @@ It's also proved that throwing, moving the parade on and judging the catches nev
 - site/src/rules/ has the street, the physics, the scoring, the wishes and the records, with no vars or views. The beads move in three dimensions. Start with parade.stet, catches.stet, ironwork.stet and wishes.stet.
 - site/src/paint/ draws the picture, and site/src/sound/ makes the music. There are no recordings, and the only picture file is the icon.
 - The files in site/src/ itself have the state, the controls and the screens.
-- The scripts in test/ drive Chromium themselves, since a page test can't set the browser's font size, or see what's painted behind an element.
+- The scripts in test/ drive Chromium themselves, since a page test can't set the browser's font size or high contrast, or see what's painted behind an element.
 
 It uses Stet's look, icons, dialog, shortcuts and extra/gestures. It leaves out extra/zoomable, which pans a picture of fixed size, since the street is redrawn through a moving camera, and toasts, since a catch is announced beside its necklace. The nights are radio buttons and not tabs, since they have no panels. The arrows and Space don't go through shortcuts, which doesn't report a key being let go.

@@ -69,6 +69,13 @@ nav button:disabled { background: #33254f; opacity: 1; }
 nav button:hover:enabled { background: #c596ff; }
 nav button:enabled[aria-current="true"] { background: var(--gold); }
 
+/* A bare balcony is dotted, a decorated one has a thick outline, and the current one is filled. */
+@media (forced-colors: active) {
+  nav button:disabled { border: 1px dotted CanvasText; }
+  nav button:enabled { border: 3px solid CanvasText; }
+  nav button:enabled[aria-current="true"] { background: CanvasText; outline-color: CanvasText; }
+}
+
 @media (max-height: 560px) {
   nav { display: none; }
 }

@@ -105,6 +105,14 @@ legend { margin: 0 0 0.5rem; padding: 0; font-size: 0.95rem; font-weight: 400; l
   color: var(--gold);
 }
 
+/* The others keep as much room as the tick takes, so that choosing a night moves no tile. */
+.nights label:not(:has(:checked)) .name { padding-inline: 0.5em; }
+.tick { width: 1em; height: 1em; margin: 0; stroke-width: 4; vertical-align: -0.15em; }
+
+@media (forced-colors: active) {
+  .nights label:has(:checked) { outline: 3px solid; outline-offset: -3px; }
+}
+
 .keys, .best { color: var(--faint); font-size: 0.82rem; text-align: center; }
 .keys span { display: inline-block; }
 

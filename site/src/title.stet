@@ -1,4 +1,5 @@
 // The first screen, which says how to play.
+import icons { Icon }
 import ./best
 import ./game
 import ./rules/catches { Kind }
@@ -55,7 +56,10 @@ view NightChoice(night: Night) {
       checked={game.night == night}
       on.change={game.choose_night(night)}
     />
-    <span>{night.label}</span>
+    <span class="name">
+      if game.night == night { <Icon class="tick" name={icons.check}/> }
+      {night.label}
+    </span>
     <small id="record-{night.name}">
       if best.records.of(night) is some(record) {
         <span>{record.wishes_in_words()}</span> " " <span>{record.score_in_words()}</span>

@@ -15,7 +15,7 @@ test "Friday is chosen when the page opens, and the mouse or a finger chooses an
   expect chosen(tab) == ["Friday"]
   for night in nights[1..] + nights[..2] {
     if is_touch { tab.tap(night) } else { tab.click(night) }
-    expect chosen(tab) == [night]
+    expect chosen(tab) == [night] and tab.texts(css(".name:has(.tick)")) == [night]
   }
 
   expect not tab.overflows_horizontally(css(".title, .nights label"))
