@@ -120,10 +120,10 @@ It's also proved that throwing, moving the parade on and judging the catches nev
 - The queue goes on past its 36th necklace, so purple never runs out, and all 36 throws can be purple.
 - "Purple" is at the bottom right, above the advice. It acts as a finger or the mouse goes down, and has no sound or advice of its own. While paused it's behind the panel, so a click there closes the pause, as any click outside the panel does, and brings no necklace.
 - In a narrow window, Sound and Pause go below the figures, and the tour's "Ride again" below its points.
-- The title screen mentions V with the other keys, which a touch screen leaves out.
+- The V shortcut is that letter, without Shift, so it does nothing where that key types another. The title screen mentions it with the other keys, which a touch screen leaves out.
 - The title screen's signs show the chosen night. Choosing one announces nothing.
 - The loop opens and shuts faster as the street goes on. The street is the same on every ride, apart from its wishes.
-- Only the best score, the nights' records and whether the sound is on outlast a reload. They're kept in the browser.
+- Only the best score, the nights' records and whether the sound is on outlast a reload. They're kept in the browser. Saved records that can't be read count as none, with no warning.
 - The keyboard moves the tour from stop to stop only.
 - Words that make way take the nearest free place, but keep to the side that they're on unless another is much nearer. On the title and the tour, they don't look for room at all, and the pause panel and the results can cover them.
 - A key that's held down acts just once, apart from the arrows and Tab.

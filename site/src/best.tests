@@ -87,6 +87,15 @@ test "an old best score is kept, and a ride that's abandoned or has no points se
   expect tab.texts(css(".best")) == ["Your best is 3,600."]
 }
 
+test "saved records that can't be read count as none, with no warning" {
+  tab = open_title()
+  with_none = tab.screen()
+  tab.store(:local, "night-records", `{"by_night":[["friday",{"wishes":1,"sco`)
+  tab.reload()
+  expect records_shown(tab) == List<Text>.filled(5, no_record)
+  expect tab.screen() == with_none
+}
+
 test "the title screen's own ride sets no record" {
   set_time_limit(120s)
   tab = open_title()

@@ -52,6 +52,8 @@ test "V leaves a purple necklace in the hand, however often it's pressed" {
   expect held(edit ride) == "carnival"
   miss(edit ride)
   expect held(edit ride) == "gold"
+  ride.tab.press("shift+v")
+  expect held(edit ride) == "gold"
   for _ in 0..3 { ride.tab.press("v") }
   expect held(edit ride) == "purple-and-gold"
   expect ride.figures() == ["0", "35"]
