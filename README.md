@@ -63,7 +63,7 @@ The proofs are mostly about the game's rules. That the page calls those at the r
 
 **A necklace that's left hanging on the ironwork always scores.** One that scores nothing, also after a slip, ends up on the pavement or on a balcony's floor. If it stops anywhere else without a catch, it gives way and drops straight to the pavement. Nothing catches it on the way down.
 - Proved: a necklace that's still and scores nothing has passed the check for lying on the pavement or a floor, or else is hooked to another. A necklace only gives way if it has stopped with no hook, over no rail, and failing that check.
-- Only tested: that a hooked necklace that has stopped scores, that the check passes only a loop that's really lying there, and that one that gives way does reach the pavement.
+- Only tested: that a hooked necklace that has stopped scores, that the check passes only a loop that's really lying there, and that one that gives way does reach the pavement, uncaught.
 
 **A wish counts as granted just while its balcony's scoring necklaces meet it, and the sign, figures, results and tour agree.** It's lost if a necklace that it needs slips off, and can be granted again. A granted sign is gold and has a tick. No sign hides a post, a necklace or another sign.
 - Proved: the wishes go along the street and from night to night in the order above. A balcony is listed as granted just when its necklaces meet its wish in the table, and is never listed twice. A balcony that holds nothing is never listed.

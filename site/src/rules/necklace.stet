@@ -55,6 +55,7 @@ pub fn Necklace.new(beads: [Bead], points: [Vector], opening: F64, aim: Vector) 
   proved require beads.size == bead_count and points.size == bead_count
   claim result.beads == beads and identical(result.cord.points, points)
   claim result.settled is none and result.hook is none and result.still_seconds == 0.0
+  claim not result.has_given_way
 
   Necklace { beads, opening, cord: Cord(points), flight: Flight(points, aim), watched: points }
 }
@@ -70,9 +71,9 @@ pub fn Necklace.is_still(self) -> Bool {
   @still_seconds >= stillness_seconds
 }
 
-// Only `watch` brings a necklace any nearer to settling.
+// Only `watch` brings a necklace any nearer to settling, or makes it give way.
 spec fn Necklace.has_waited_as(self, before: Necklace) -> Bool {
-  identical(@still_seconds, before.still_seconds) and identical(@watched, before.watched)
+  identical(@still_seconds, before.still_seconds) and identical(@watched, before.watched) and @has_given_way == before.has_given_way
 }
 
 // Moves on by one of the cord's steps.
@@ -171,6 +172,7 @@ pub fn Necklace.tail(self) -> Place? {
 pub fn Necklace.set_hook(edit self, hook: Hook?) {
   claim @beads == old @beads and identical(@cord, old @cord)
   claim identical(@hook, hook) and @settled is none and @still_seconds == 0.0
+  claim @has_given_way == old @has_given_way
 
   @hook = hook
   @settled = none
@@ -180,7 +182,7 @@ pub fn Necklace.set_hook(edit self, hook: Hook?) {
 pub fn Necklace.stir(edit self) {
   claim @beads == old @beads and identical(@cord, old @cord)
   claim identical(@hook, old @hook) and identical(@settled, old @settled)
-  claim @still_seconds == 0.0
+  claim @still_seconds == 0.0 and @has_given_way == old @has_given_way
 
   @still_seconds = 0.0
   @swinging_seconds = 0.0

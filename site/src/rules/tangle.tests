@@ -238,6 +238,17 @@ test "a drape that's tugged, and then left alone, still scores or comes down" (
   expect_misses_down(necklaces)
 }
 
+test "a necklace that has given way falls past a post, a rail or a tail, to the pavement" {
+  var necklaces = ringer_with_links(1)
+  launch(edit necklaces, open, each(post, bare_rail, last_tail(necklaces)))
+
+  // It's watched for a while before it has moved, so it seems to have stopped in the air.
+  necklaces[2].watch(0.3)
+  expect settle(edit necklaces) < 10.0
+  expect kinds(necklaces) == [(:ringer, 0), (:link, 1), none]
+  expect necklace.is_on_pavement(necklaces[2].cord.points)
+}
+
 fn expect_rest_after(tosses: [Toss]) {
   var necklaces = ringer_with_links(0)
   for toss in tosses {
