@@ -73,7 +73,9 @@ pub fn Necklace.is_still(self) -> Bool {
 
 // Only `watch` brings a necklace any nearer to settling, or makes it give way.
 spec fn Necklace.has_waited_as(self, before: Necklace) -> Bool {
-  identical(@still_seconds, before.still_seconds) and identical(@watched, before.watched) and @has_given_way == before.has_given_way
+  identical(@still_seconds, before.still_seconds)
+    and identical(@watched, before.watched)
+    and @has_given_way == before.has_given_way
 }
 
 // Moves on by one of the cord's steps.
