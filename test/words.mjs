@@ -73,6 +73,15 @@ await withBrowser(async (open) => {
   // The words last for 1.8 seconds, and don't go early.
   assert.deepEqual(frames, { "Ringer! +100": 18 });
 
+  const drape = await watchRide(open, [1000, 760, 16], async (page) => {
+    await page.pass(1);
+    await page.throwAt(620, 365);
+    await page.pass(5);
+    assert.deepEqual(await page.texts(".hud .score dd"), ["25"]);
+  });
+
+  assert.deepEqual(drape, { "Drape +25": 18 });
+
   // A wish is granted, and then throws go all over the window while the advice comes and goes.
   for (const size of [[800, 390, 16], [533, 260, 16], [740, 360, 24], [360, 740, 24]]) {
     const messages = await watchRide(open, size, async (page) => {

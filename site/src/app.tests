@@ -44,6 +44,21 @@ test "leaving in the middle of a twirl pauses the game, and keeps the necklace" 
   expect ride.figures() == ["100", "35"]
 }
 
+test "a button that's held through a pause throws nothing, and the next throw works" {
+  var ride = start_ride()
+  ride.point_at(670.0, 365.0)
+  ride.tab.pointer_down()
+  ride.pass(0.5)
+  ride.tab.press("p")
+  ride.tab.press("escape")
+  ride.pass(0.5)
+  ride.tab.pointer_up()
+  expect ride.figures() == ["0", "36"]
+  ride.throw_at(670.0, 365.0)
+  ride.pass(3.0)
+  expect ride.figures() == ["100", "35"]
+}
+
 test "Space throws even when the pause button has the focus" {
   ride = start_ride()
   ride.tab.click("Pause")

@@ -1,4 +1,4 @@
-import test_tabs { BrowserTab, css, wait }
+import test_tabs { BrowserTab, becomes_true, css, wait }
 import ./rides { Ride, open_title, start_ride }
 
 with test_tabs
@@ -15,6 +15,22 @@ test "a better ride replaces the best score, a worse one doesn't, and it outlast
   expect ride.tab.texts(css(".best")) == ["Your best is 100."]
   ride.tab.reload()
   expect ride.tab.texts(css(".best")) == ["Your best is 100."]
+}
+
+test "a throw that's in the air counts after a skip, and a tie isn't a new best" {
+  set_time_limit(120s)
+  var ride = start_ride()
+  for verdict in ["Your best ride yet!", "Your best is 100."] {
+    ride.throw_at(670.0, 365.0)
+    ride.tab.click("Pause")
+    ride.tab.click("Skip to the end")
+    expect ride.advice() == "On to the end of the street!"
+    ride.tab.press("space")
+    expect ride.figures() == ["0", "35"]
+    expect becomes_true(15s, () => ride.tab.is_enabled("Ride again"))
+    expect ride.tab.texts(css("dialog .score, dialog .best")) == ["100 points", verdict]
+    ride.again("Ride again")
+  }
 }
 
 test "a better score from another tab isn't overwritten" {

@@ -58,6 +58,16 @@ test "a click in the middle of a twirl with Space throws nothing" {
   expect ride.figures() == ["0", "35"]
 }
 
+test "the right button doesn't throw, and nor does Space with Ctrl" {
+  var ride = start_ride()
+  ride.pass(1.0)
+  ride.tab.right_click(css("canvas"))
+  ride.tab.press("ctrl+space")
+  expect ride.figures() == ["0", "36"]
+  ride.tab.press("space")
+  expect ride.figures() == ["0", "35"]
+}
+
 test "a second finger neither aims nor throws" {
   var ride = start_ride(is_touch: true)
   ride.tab.finger_down(css("canvas"), 630.0, 365.0)
@@ -232,4 +242,15 @@ test "a click that didn't resume the ride holds up no press" {
     ride.tab.pointer_up()
     expect ride.figures()[1] == left
   }
+}
+
+test "a click throws at once if it was a key that started the ride" {
+  tab = open_title()
+  tab.click("Sunday")
+  tab.press("tab")
+  tab.press("enter")
+  expect Ride { tab }.figures() == ["0", "36"]
+  tab.pointer_down()
+  tab.pointer_up()
+  expect Ride { tab }.figures() == ["0", "35"]
 }

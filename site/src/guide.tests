@@ -81,6 +81,25 @@ test "the street can be dragged or scrolled, and nothing is thrown" {
   expect ride.figures() == ["0", "36"]
 }
 
+test "a sideways scroll moves the tour too, and a window needs 561 pixels for the map" {
+  set_time_limit(120s)
+  var ride = start_ride()
+  ride.throw_at(670.0, 365.0)
+  ride.throw_at(910.0, 155.0)
+  ride.skip_to_end()
+  ride.tab.click("Stroll back down the street")
+  wait(3s)
+  for (distance, name) in [(-200.0, "Hotel Magnolia"), (-30.0, "Café Lagniappe")] {
+    ride.tab.scroll_by(css("canvas"), distance, 0.0)
+    expect caption(ride)[0] == name
+  }
+
+  for (height, has_map) in [(561, true), (560, false)] {
+    ride.tab.resize(1000, height)
+    expect ride.tab.is_visible(css("nav")) == has_map
+  }
+}
+
 const cornet = "The Blue Cornet"
 const cornet_top = "The Blue Cornet, top floor"
 const zelie = "Madame Zélie"

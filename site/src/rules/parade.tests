@@ -132,6 +132,33 @@ test "a necklace that sticks to the front of a railing falls to the pavement" {
   expect necklace.is_on_pavement(parade.thrown[0].cord.points)
 }
 
+// Counts in frames of a tenth of a second, and then waits for 10 seconds.
+fn after_brief_twirl(rolling: Int, twirling: Int, aim: Vector) -> Parade {
+  var parade = Parade()
+  for _ in 0..rolling { parade.advance(0.1) }
+  parade.start_twirling()
+  for _ in 0..twirling { parade.advance(0.1) }
+  parade.release(aim)
+  run(edit parade, 10, frames_a_second: 10)
+  parade
+}
+
+test "a necklace that lands on a balcony's floor stays there, and scores nothing" {
+  parade = after_brief_twirl(40, 2, Vector { x: 435.0, y: 380.0 })
+  thrown = parade.thrown[0]
+  expect thrown.is_still() and not thrown.has_given_way and parade.catches() == [none]
+
+  // Only Café Lagniappe has a balcony from 390 to 750.
+  expect necklace.is_on_a_floor(thrown.cord.points) and 390.0 < thrown.cord.middle().x < 750.0
+}
+
+test "a necklace that stops as it dangles from the end of a floor gives way" {
+  parade = after_brief_twirl(0, 6, Vector { x: 775.0, y: 300.0 })
+  thrown = parade.thrown[0]
+  expect thrown.is_still() and thrown.has_given_way and parade.catches() == [none]
+  expect necklace.is_on_pavement(thrown.cord.points)
+}
+
 test "a ringer's tail is safe to throw at, and a drape's isn't" {
   var parade = Parade()
   throw(edit parade, first_post)
