@@ -129,7 +129,7 @@ pub fn resume() {
 
 pub fn skip_to_end() {
   @parade.retire()
-  announcer.say("On to the end of the street!")
+  announcer.advise("On to the end of the street!")
   resume()
 }
 
@@ -157,7 +157,7 @@ pub fn release(aim: Vector) {
   whirl = @parade.twirl else return
   @parade.release(aim)
   cues.throw()
-  announcer.say(
+  announcer.advise(
     if @parade.can_twirl() { news.advice_after(whirl.stage()) } else { "That was your last throw." }
   )
 }

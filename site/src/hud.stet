@@ -36,7 +36,7 @@ pub view Hud() {
   </header>
   <footer>
     <PurpleButton/>
-    <p class="advice" role="status">{announcer.message}</p>
+    <p class="advice" role="status">{announcer.advice}</p>
   </footer>
 }
 

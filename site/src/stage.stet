@@ -1,8 +1,9 @@
 // The canvas, and the loop that moves the game on and draws it.
 import browser
-import ./announcer
+import ./callouts/showing
 import ./controls
 import ./game
+import ./hud
 import ./paint/pen { Pen }
 import ./paint/scene { Scene }
 import ./paint/sight
@@ -51,7 +52,7 @@ fn animate(canvas: HTMLCanvasElement) {
     game.advance(seconds)
     last_frame = now
 
-    // A catch changes the figures and the advice, and its words have to keep clear of the new ones.
+    // A catch changes the figures and the advice, and its callout must keep clear of the new ones.
     await next_draw()
   }
 }
@@ -59,15 +60,19 @@ fn animate(canvas: HTMLCanvasElement) {
 fn draw(pen: Pen, density: F64) {
   scene.look_through(pen, game.camera, density)
 
-  // The last words of a ride are still fading behind its results.
-  if game.screen is :riding | :paused | :finished { announcer.make_room(pen, game.camera) }
+  // A ride's last callouts are still fading behind its results. Measuring the Hud takes time, so
+  // that's only done when there's a callout to place.
+  if game.screen is :riding | :paused | :finished and not showing.callouts.is_empty() {
+    showing.make_room(pen, game.camera, hud.boxes())
+  }
+
   picture = Scene {
     camera: game.camera,
     parade: game.parade,
     catches: game.catches,
     night: game.night,
     granted: game.granted,
-    callouts: announcer.callouts,
+    callouts: showing.callouts,
     seconds: game.seconds,
     is_calm: game.is_calm,
     has_fireworks: game.screen is :finished | :touring,

@@ -1,5 +1,7 @@
 // The whole picture, drawn from the back to the front.
 import browser
+import ../callouts/callout { Callout }
+import ../callouts/lettering
 import ../rules/camera { Camera, spot_of }
 import ../rules/catches { Catch }
 import ../rules/parade { Parade }
@@ -7,7 +9,7 @@ import ../rules/street
 import ../rules/wishes { Night }
 import ./balconies
 import ./float
-import ./flourishes { Callout }
+import ./flourishes
 import ./houses
 import ./necklaces
 import ./pen { Pen }
@@ -57,7 +59,7 @@ pub fn Scene.draw(self, pen: Pen) {
   people.draw_crowd(pen, @camera, @seconds)
   for callout in @callouts {
     if not @is_calm { flourishes.draw_confetti(pen, callout) }
-    flourishes.draw_callout(pen, callout)
+    lettering.draw(pen, callout)
   }
 }
 

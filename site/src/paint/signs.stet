@@ -2,9 +2,9 @@
 // points down like a speech bubble, so that it isn't taken for the floor above's.
 import browser
 import math { pi, tau }
+import ../rules/area { Area, Span }
 import ../rules/beads { Color }
 import ../rules/ironwork { Railing }
-import ../rules/layout { Area, Span }
 import ../rules/wishes { Wish }
 import ./colors
 import ./necklaces { shades_of }

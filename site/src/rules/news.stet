@@ -56,7 +56,7 @@ pub fn wish_news_between(before: [Int], after: [Int]) -> List<News> {
 }
 
 // The few words that pop up beside the subject.
-pub fn News.headline(self) -> Text {
+pub fn News.callout_text(self) -> Text {
   match @event {
     :caught(held) => match held.kind {
       :ringer => "Ringer! +{@points}"
@@ -70,9 +70,9 @@ pub fn News.headline(self) -> Text {
   }
 }
 
-// A miss has none, so that the advice on the throw that missed stays up. Nor has a wish, which
-// always comes with a catch or a slip.
-pub fn News.sentence(self) -> Text? {
+// The new line of advice. A miss has none, so that the advice on the throw that missed stays up.
+// Nor has a wish, which always comes with a catch or a slip.
+pub fn News.advice(self) -> Text? {
   match @event {
     :caught(held) => {
       place = street.balconies[held.balcony].name

@@ -1,3 +1,5 @@
+import ../paint/flourishes { cheer_on }
+import ../rules/area { Span }
 import ../rules/catches { Catch }
 
 fn rows(top: F64, bottom: F64) -> Area {
@@ -22,7 +24,7 @@ test "the oldest words go for good when there's no room, but their balcony goes 
     (119.0, [none, some(40.0), some(0.0)]),
     (120.0, [none, some(40.0), some(0.0)]),
   ] {
-    fit_words(edit callouts, homes, rows(0.0, height), [])
+    fit(edit callouts, homes, rows(0.0, height), [])
     expect callouts.map(callout => callout.shift?.y) == shifts
     expect cheer_on(0, callouts) == 1.0
   }

@@ -5,7 +5,7 @@ fn area(left: Int, top: Int, width: Int, height: Int) -> Area {
   }
 }
 
-fn fresh(home: Area) -> Label { Label { home, shift: Spot { x: 0.0, y: 0.0 } } }
+fn fresh(home: Area) -> Request { Request { home, shift: Spot { x: 0.0, y: 0.0 } } }
 
 // The window is small, so that it often fills up. Some words are wholly outside it.
 const side = 12
@@ -48,9 +48,9 @@ test "words keep their size, take the nearest free place, and only go if there's
     free_places(all[i], []).min_by(place => apart(place, homes[i])) else panic("it fits")
   })
 
-  labels =
-    List.filled_by(all.size, i => Label { home: homes[i], shift: alone[i].shift_from(homes[i]) })
-  places = arrange(labels, small_window, covers)
+  requests =
+    List.filled_by(all.size, i => Request { home: homes[i], shift: alone[i].shift_from(homes[i]) })
+  places = arrange(requests, small_window, covers)
   for i, place in places {
     free = free_places(all[i], covers + places[..i])
     expect free.has(place)
@@ -63,14 +63,14 @@ test "words keep their size, take the nearest free place, and only go if there's
 }
 
 test "when there's no room, it's the oldest words that go, even if they're the smallest" {
-  labels = [area(0, 0, 12, 5), area(0, 0, 12, 5), area(0, 0, 12, 5), area(0, 11, 1, 1)].map(fresh)
-  expect arrange(labels, small_window, []) == [area(0, 0, 12, 5), area(0, 5, 12, 5)]
+  requests = [area(0, 0, 12, 5), area(0, 0, 12, 5), area(0, 0, 12, 5), area(0, 11, 1, 1)].map(fresh)
+  expect arrange(requests, small_window, []) == [area(0, 0, 12, 5), area(0, 5, 12, 5)]
 }
 
 test "words that have made way keep to their side, until their own place is free" {
   window = area(0, 0, 100, 100)
   (newest, home) = (area(0, 50, 100, 10), area(0, 51, 100, 10))
-  older = Label { home, shift: Spot { x: 0.0, y: -11.0 } }
+  older = Request { home, shift: Spot { x: 0.0, y: -11.0 } }
   expect arrange([fresh(newest), older], window, []) == [newest, area(0, 40, 100, 10)]
   expect arrange([fresh(newest), fresh(home)], window, []) == [newest, area(0, 60, 100, 10)]
   expect arrange([older], window, []) == [home]
