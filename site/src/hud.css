@@ -1,3 +1,6 @@
+/* This only arranges the Hud's parts. The street shows through it, and gets its presses. */
+.see-through { pointer-events: none; }
+
 .hud {
   position: absolute;
   inset: 0.75rem 0.75rem auto;
@@ -5,7 +8,6 @@
   flex-wrap: wrap;
   align-items: start;
   gap: 0.5rem;
-  pointer-events: none;
 }
 
 /* The buttons go below the figures if there's no room beside them. */
@@ -60,7 +62,6 @@ footer {
   align-items: end;
   gap: 0.4rem;
   font-size: 1rem;
-  pointer-events: none;
 }
 
 .purple {

@@ -7,42 +7,46 @@ import ./game
 import ./pause
 import ./sound/speaker
 
+// Whatever is in a `see-through` element is a part of the Hud, unless it's see-through itself. So a
+// new part is one of the `boxes` without being listed anywhere.
 pub view Hud() {
-  <header class="hud">
-    <dl>
-      <div class="score"><dt>"Score"</dt><dd>{game.tally.score.with_commas()}</dd></div>
-      <div class="left"><dt>"Necklaces"</dt><dd>"{game.parade.necklaces_left()}"</dd></div>
-      <div class="wishes"><dt>"Wishes"</dt><dd>"{game.granted.size}"</dd></div>
-    </dl>
-    <progress
-      aria-label="How far down the street"
-      max="100"
-      value={(game.parade.progress() * 100.0).round()}
-    ></progress>
-    <div class="buttons">
-      <button
-        class="round"
-        aria-label="Sound"
-        title="Sound (M)"
-        aria-pressed={not speaker.is_muted}
-        on.click={speaker.toggle()}
-      >
-        <Icon name={if speaker.is_muted { icons.volume_x } else { icons.volume_2 }}/>
-      </button>
-      <button class="round" aria-label="Pause" title="Pause (P)" on.click={pause.pause()}>
-        <Icon name={icons.pause}/>
-      </button>
-    </div>
-  </header>
-  <footer>
-    <PurpleButton/>
-    <p class="advice" role="status">{announcer.advice}</p>
-  </footer>
+  <div class="see-through">
+    <header class="hud see-through">
+      <dl>
+        <div class="score"><dt>"Score"</dt><dd>{game.tally.score.with_commas()}</dd></div>
+        <div class="left"><dt>"Necklaces"</dt><dd>"{game.parade.necklaces_left()}"</dd></div>
+        <div class="wishes"><dt>"Wishes"</dt><dd>"{game.granted.size}"</dd></div>
+      </dl>
+      <progress
+        aria-label="How far down the street"
+        max="100"
+        value={(game.parade.progress() * 100.0).round()}
+      ></progress>
+      <div class="buttons see-through">
+        <button
+          class="round"
+          aria-label="Sound"
+          title="Sound (M)"
+          aria-pressed={not speaker.is_muted}
+          on.click={speaker.toggle()}
+        >
+          <Icon name={if speaker.is_muted { icons.volume_x } else { icons.volume_2 }}/>
+        </button>
+        <button class="round" aria-label="Pause" title="Pause (P)" on.click={pause.pause()}>
+          <Icon name={icons.pause}/>
+        </button>
+      </div>
+    </header>
+    <footer class="see-through">
+      <PurpleButton/>
+      <p class="advice" role="status">{announcer.advice}</p>
+    </footer>
+  </div>
 }
 
-// Where each part of the Hud is in the window. There are none while it isn't drawn.
+// Where each part of the Hud covers the street. There are none while it isn't drawn.
 pub fn boxes() -> List<DOMRect> {
-  document.query_selector_all(".hud dl, .hud progress, .hud button, .purple, .advice")
+  document.query_selector_all(".see-through > :not(.see-through)")
     .map(part => part.get_bounding_client_rect())
 }
 
