@@ -1,7 +1,6 @@
 // A game of throwing necklaces from a carnival float.
 import widgets/shortcuts { Command }
 import ./controls
-import ./double_click
 import ./game
 import ./guide { Guide }
 import ./hud { Hud }
@@ -9,6 +8,7 @@ import ./pause { Paused }
 import ./results { Results }
 import ./sound/speaker
 import ./stage { Stage }
+import ./stray_presses/filter { StrayPressFilter }
 import ./stroll
 import ./title { Title }
 
@@ -31,7 +31,6 @@ live commands: List<Command<Shortcut>> = match game.screen {
 var listener = shortcuts.Listener()
 
 fn key_down(event: KeyEvent) {
-  if controls.ignore_repeat(event) { return }
   match @listener.press(event, @commands) {
     some(:pause) => pause.pause()
     some(:mute) => speaker.toggle()
@@ -43,20 +42,16 @@ fn key_down(event: KeyEvent) {
 }
 
 view Page() {
-  <main
-    class="dark"
-    on.mount={double_click.listen_for_keys()}
-    on.pointerup={double_click.lift(event)}
-    on.keydown={key_down(event)}
-    on.keyup={controls.key_up(event)}
-  >
-    <Stage/>
-    match game.screen {
-      :title => <Title/>
-      :riding | :paused => <Hud/>
-      :finished => <Results/>
-      :touring => <Guide/>
-    }
-    if game.screen == :paused { <Paused/> }
+  <main class="dark" on.keydown={key_down(event)} on.keyup={controls.key_up(event)}>
+    <StrayPressFilter>
+      <Stage/>
+      match game.screen {
+        :title => <Title/>
+        :riding | :paused => <Hud/>
+        :finished => <Results/>
+        :touring => <Guide/>
+      }
+      if game.screen == :paused { <Paused/> }
+    </StrayPressFilter>
   </main>
 }

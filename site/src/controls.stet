@@ -1,6 +1,6 @@
 // Aiming, twirling and letting go, with a pointer or the keys.
-import ./double_click
 import ./game
+import ./stray_presses/filter
 
 // Whatever began a twirl is the only thing that can end it, so a second finger or a stray click
 // doesn't throw the necklace.
@@ -19,7 +19,7 @@ var steering_seconds = 0.0
 pub live aim = game.camera.point_at(@across, @down)
 
 pub fn press(event: PointerEvent) {
-  if event.button != 0 or @grip is not none or double_click.is_second_half(event) { return }
+  if event.button != 0 or @grip is not none or not filter.may_twirl(event) { return }
   take_hold(:pointer(event.id))
   move(event)
 }
@@ -37,17 +37,6 @@ pub fn lift(event: PointerEvent) {
 
 pub fn cancel(event: PointerEvent) {
   if @grip == :pointer(event.id) { interrupt() }
-}
-
-// A key that's held down acts just once, or it would go on to press whatever it had opened. Only
-// the keys that move about may repeat. Returns whether this key was ignored.
-//
-// A keydown never leaves a dialog, so each dialog has to call this too.
-pub fn ignore_repeat(event: KeyEvent) -> ignorable Bool {
-  moves_about = event.key == "Tab" or event.key.starts_with("Arrow")
-  if not event.repeat or moves_about or event.ctrl or event.meta or event.alt { return false }
-  event.prevent_default()
-  true
 }
 
 pub fn key_down(event: KeyEvent) {

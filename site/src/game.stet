@@ -1,7 +1,6 @@
 // The game's state, and the ways that it changes.
 import ./announcer
 import ./best
-import ./grace
 import ./rules/camera { Camera, Viewport }
 import ./rules/news
 import ./rules/parade { Parade }
@@ -13,6 +12,7 @@ import ./rules/wishes { Night }
 import ./sound/band
 import ./sound/cues
 import ./sound/speaker
+import ./stray_presses/early_press
 import ./stroll
 
 // How far across the window the rider is. Most of the view is of what's coming.
@@ -93,7 +93,7 @@ fn ride(seconds: F64) {
   if @parade.is_over() {
     best.record(@tally.score)
     best.enter(@night, Record { wishes: @granted.size, score: @tally.score })
-    grace.begin()
+    early_press.begin_wait()
     show_results()
   }
 }

@@ -17,12 +17,7 @@ task pause_when_away {
 }
 
 pub view Paused() {
-  <dialog.Dialog
-    class="panel"
-    aria-label="Paused"
-    on.close={game.resume()}
-    on.keydown={controls.ignore_repeat(event)}
-  >
+  <dialog.Dialog class="panel" aria-label="Paused" on.close={game.resume()}>
     <h2>"The band takes five"</h2>
     <button class="gilt" autofocus on.click={game.resume()}>"Roll on"</button>
     <button on.click={game.skip_to_end()}>"Skip to the end"</button>

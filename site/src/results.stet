@@ -1,11 +1,10 @@
 // How the ride went.
 import widgets/dialog
 import ./best
-import ./controls
 import ./game
-import ./grace
 import ./rules/street
 import ./rules/tally { decorated, title_for }
+import ./stray_presses/early_press
 
 pub view Results() {
   live total = game.tally
@@ -13,9 +12,7 @@ pub view Results() {
   <dialog.Dialog
     class="panel"
     aria-label="The end of the street"
-    on.mount={grace.stop_early_presses()}
-    on.close={if not grace.is_waiting { game.start_tour() }}
-    on.keydown={controls.ignore_repeat(event)}
+    on.close={if not early_press.is_waiting { game.start_tour() }}
   >
     <p class="crowned"><b class="night">{game.night.label}</b> " · The street names you"</p>
     <h2>{title_for(@total.score, game.granted.size)}</h2>
@@ -42,14 +39,16 @@ pub view Results() {
     </dl>
     <button
       class="gilt"
-      disabled={grace.is_waiting}
-      autofocus={not grace.is_waiting}
+      disabled={early_press.is_waiting}
+      autofocus={not early_press.is_waiting}
       on.click={game.start_tour()}
     >
       "Stroll back down the street"
     </button>
-    <button disabled={grace.is_waiting} on.click={game.start()}>"Ride again"</button>
-    <button disabled={grace.is_waiting} on.click={game.start_next_night()}>"Next night"</button>
+    <button disabled={early_press.is_waiting} on.click={game.start()}>"Ride again"</button>
+    <button disabled={early_press.is_waiting} on.click={game.start_next_night()}>
+      "Next night"
+    </button>
   </dialog.Dialog>
 }
 
