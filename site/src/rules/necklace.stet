@@ -1,4 +1,15 @@
-// A necklace that has left the rider's hand. It flies, falls, and comes to rest.
+// A necklace's life, from leaving the rider's hand to coming to rest. The file is in this order.
+//
+// 1. It flies, keeping its shape, until it arrives or meets something (`fly`).
+// 2. It falls, as a string of beads that the street's solids can stop (`fall`).
+// 3. On the way it may hook onto an earlier necklace's tail (`can_hook_on`). That stirs the chain
+//    above it, and it's dropped again if the one that it hangs from comes down (`set_hook`).
+// 4. It stops, once no bead has strayed for a while (`watch`).
+// 5. If it can rest there, it settles, and can then score (`settle`). If not, it gives way, and
+//    falls straight to the pavement to settle there (`give_way`).
+//
+// A settled necklace stays put until its chain moves, and then goes on from 2. tangle.stet takes
+// all the necklaces through these steps together, and finds the tails.
 import ./beads { Bead, Place, bead_count }
 import ./cord { Cord }
 import ./flight { Flight }
@@ -23,7 +34,7 @@ pub data Hook { onto: Size, their_bead: Place, own_bead: Place, slack: F64 }
 
 // `opening` is how wide the loop was when it was let go. `settled` is where the beads were when it
 // last came to rest, and is none until it has. One that `has_given_way` stopped where nothing
-// should hold it. From then on only the pavement can stop it, so it can't stick for ever.
+// should hold it.
 pub type Necklace {
   pub readonly beads: List<Bead>,
   pub readonly opening: F64,
@@ -42,14 +53,6 @@ pub type Necklace {
   claim @watched.size == bead_count and (if @settled is some(rest) { rest.size == bead_count })
   // It never settles anywhere but on a hook, over a rail, or on the pavement or a floor.
   claim if @settled is some(rest) { can_rest(rest, @hook) }
-
-fn can_rest(points: [Vector], hook: Hook?) -> Bool {
-  hook is not none or is_over_a_rail(points) or solids.is_lying_down(points)
-}
-
-pub fn is_over_a_rail(points: [Vector]) -> Bool {
-  street.balconies.any(balcony => ironwork.lies_over(points, balcony.railing))
-}
 
 pub fn Necklace.new(beads: [Bead], points: [Vector], opening: F64, aim: Vector) -> Necklace {
   proved require beads.size == bead_count and points.size == bead_count
@@ -71,17 +74,16 @@ pub fn Necklace.is_still(self) -> Bool {
   @still_seconds >= stillness_seconds
 }
 
-// Only `watch` brings a necklace any nearer to settling, or makes it give way.
+// Only `watch` brings a necklace any nearer to stopping.
 spec fn Necklace.has_waited_as(self, before: Necklace) -> Bool {
-  identical(@still_seconds, before.still_seconds)
-    and identical(@watched, before.watched)
-    and @has_given_way == before.has_given_way
+  identical(@still_seconds, before.still_seconds) and identical(@watched, before.watched)
 }
 
 // Moves on by one of the cord's steps.
 pub fn Necklace.step(edit self, surroundings: [Solid]) {
   claim @beads == old @beads and identical(@settled, old @settled)
   claim @carrier() == old @carrier() and @has_waited_as(old self)
+  claim @has_given_way == old @has_given_way
 
   if @is_flying() { @fly(surroundings) } else { @fall(surroundings) }
 }
@@ -115,47 +117,9 @@ fn drag_after(swinging_seconds: F64) -> F64 {
   min(3.0 + 6.0 * swinging_seconds, 6.0) + 200.0 * max(0.0, swinging_seconds - 3.0)
 }
 
-// Notices whether the necklace has come to rest, `seconds` after the last look. Friction and drag
-// can stop one that's sliding off the ironwork, and that one gives way instead.
-pub fn Necklace.watch(edit self, seconds: F64) {
-  claim @beads == old @beads and identical(@cord, old @cord) and identical(@hook, old @hook)
-
-  // A necklace only ever settles where it's lying, and once it has been still for a while.
-  claim identical(@settled, old @settled)
-    or (@is_still() and identical(@settled, some(@cord.points)))
-  claim if @is_still() { identical(@settled, some(@cord.points)) }
-
-  // The wait starts over, from where the beads are now, if even one of them has moved. The claims
-  // spell out their limits, so that a change to a constant is noticed.
-  spec has_moved = any i, point in old @cord.points { point.distance_to(old @watched[i]) > 1.5 }
-  spec waited = old @still_seconds + seconds
-  spec is_stuck = not has_moved and waited >= 0.3 and not can_rest(old @cord.points, old @hook)
-  claim identical(@still_seconds, if has_moved or is_stuck { 0.0 } else { waited })
-  claim identical(@watched, if has_moved { @cord.points } else { old @watched })
-  claim @has_given_way == (old @has_given_way or is_stuck)
-
-  if @has_strayed() {
-    @watched = @cord.points
-    @still_seconds = 0.0
-    return
-  }
-
-  @still_seconds += seconds
-  if not @is_still() { return }
-  if can_rest(@cord.points, @hook) {
-    @settled = @cord.points
-  } else {
-    @has_given_way = true
-    @stir()
-  }
-}
-
-fn Necklace.has_strayed(self) -> Bool {
-  for i, point in @cord.points {
-    if point.distance_to(@watched[i]) > stillness_distance { return true }
-  }
-
-  false
+// Only a loop that's falling loose can hook onto a tail.
+pub fn Necklace.can_hook_on(self) -> Bool {
+  not (@is_flying() or @has_given_way or @is_hanging())
 }
 
 // The bead on which another necklace can catch. A link's is opposite its own hook, even while it's
@@ -192,7 +156,90 @@ pub fn Necklace.stir(edit self) {
 
 pub fn Necklace.nudge(edit self, bead: Place, by: Vector) {
   claim @beads == old @beads and @has_waited_as(old self)
+  claim @has_given_way == old @has_given_way
   claim identical(@hook, old @hook) and identical(@settled, old @settled)
 
   @cord.nudge(bead, by)
+}
+
+// Notices whether the necklace has stopped, `seconds` after the last look.
+pub fn Necklace.watch(edit self, seconds: F64) {
+  claim @beads == old @beads and identical(@cord, old @cord) and identical(@hook, old @hook)
+
+  // A necklace only ever settles where it's lying, and once it has been still for a while.
+  claim identical(@settled, old @settled)
+    or (@is_still() and identical(@settled, some(@cord.points)))
+  claim if @is_still() { identical(@settled, some(@cord.points)) }
+
+  // The wait starts over, from where the beads are now, if even one of them has moved. The claims
+  // spell out their limits, so that a change to a constant is noticed.
+  spec has_moved = any i, point in old @cord.points { point.distance_to(old @watched[i]) > 1.5 }
+  spec waited = old @still_seconds + seconds
+  spec is_stuck = not has_moved and waited >= 0.3 and not can_rest(old @cord.points, old @hook)
+  claim identical(@still_seconds, if has_moved or is_stuck { 0.0 } else { waited })
+  claim identical(@watched, if has_moved { @cord.points } else { old @watched })
+  claim @has_given_way == (old @has_given_way or is_stuck)
+
+  @time_wait(seconds)
+  if not @is_still() { return }
+  if can_rest(@cord.points, @hook) { @settle() } else { @give_way() }
+}
+
+fn Necklace.time_wait(edit self, seconds: F64) {
+  if @has_strayed() {
+    @watched = @cord.points
+    @still_seconds = 0.0
+  } else {
+    @still_seconds += seconds
+  }
+}
+
+fn Necklace.has_strayed(self) -> Bool {
+  for i, point in @cord.points {
+    if point.distance_to(@watched[i]) > stillness_distance { return true }
+  }
+
+  false
+}
+
+fn Necklace.settle(edit self) {
+  proved require can_rest(@cord.points, @hook)
+
+  @settled = @cord.points
+}
+
+// Friction and drag can stop a necklace that's sliding off the ironwork. From here on only the
+// pavement can stop it, so it can't stick for ever.
+fn Necklace.give_way(edit self) {
+  @has_given_way = true
+  @stir()
+}
+
+// Three tests ask what's holding a necklace, and each passes fewer than the one before.
+
+// It may stay where it has stopped: something holds it up, or it's on the pavement or a floor.
+fn can_rest(points: [Vector], hook: Hook?) -> Bool {
+  is_held_up(points, hook) or solids.is_lying_down(points)
+}
+
+// Something holds it up just now, though it may still be sliding. It keeps any link that it has.
+pub fn Necklace.is_hanging(self) -> Bool { not @is_flying() and is_held_up(@cord.points, @hook) }
+
+// It can take a new link. One that hangs from the ironwork has to have settled first.
+pub fn Necklace.can_take_link(self) -> Bool {
+  @hook is not none or (@settled is not none and @is_hanging())
+}
+
+fn is_held_up(points: [Vector], hook: Hook?) -> Bool {
+  hook is not none or street.balconies.any(balcony => ironwork.lies_over(points, balcony.railing))
+}
+
+// While a necklace is still, it's just where it settled.
+pub spec fn Necklace.is_unmoved_if_still(self) -> Bool {
+  not @is_still() or identical(@settled, some(@cord.points))
+}
+
+// If it has been given a new resting place since `before`, that's just where it is now.
+pub spec fn Necklace.has_no_new_rest_elsewhere(self, before: Necklace) -> Bool {
+  @settled is none or identical(@settled, before.settled) or identical(@settled, some(@cord.points))
 }

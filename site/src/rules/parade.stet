@@ -37,7 +37,7 @@ pub type Parade {
   // A necklace always has the beads that it was strung with, in the same order.
   claim every i in 0..@thrown.size { @thrown[i].beads == @queue.beads_at(i) }
   claim tangle.are_in_chains(@thrown)
-  claim every necklace in @thrown { tangle.is_where_it_settled(necklace) }
+  claim every necklace in @thrown { necklace.is_unmoved_if_still() }
   // The rider never throws, or twirls, a necklace that they haven't got.
   claim @thrown.size <= supply and (@twirl is none or @thrown.size < supply)
 

@@ -1,7 +1,7 @@
 // All the necklaces that have been thrown, and how they catch and pull on each other.
 import ./beads { Place }
 import ./cord
-import ./necklace { Hook, Necklace, is_over_a_rail }
+import ./necklace { Hook, Necklace }
 import ./street
 import ./vector { Vector }
 
@@ -29,26 +29,38 @@ pub spec fn are_in_chains(necklaces: [Necklace]) -> Bool {
   }
 }
 
-// If the necklace has a new resting place, that's just where it is now.
-spec fn rests_in_place(now: Necklace, before: Necklace) -> Bool {
-  now.settled is none
-    or identical(now.settled, before.settled)
-    or identical(now.settled, some(now.cord.points))
-}
-
-// A necklace that's still is just where it settled.
-pub spec fn is_where_it_settled(necklace: Necklace) -> Bool {
-  not necklace.is_still() or identical(necklace.settled, some(necklace.cord.points))
-}
-
+// Moves the necklaces on, and then sees which have stopped, hooked on or been dropped.
 pub fn tick(edit necklaces: List<Necklace>) {
   proved require are_in_chains(necklaces)
-  proved require every necklace in necklaces { is_where_it_settled(necklace) }
+  proved require every necklace in necklaces { necklace.is_unmoved_if_still() }
   claim are_the_same(necklaces, old necklaces) and are_in_chains(necklaces)
-  claim every necklace in necklaces { is_where_it_settled(necklace) }
-  claim every i, now in necklaces { rests_in_place(now, old necklaces[i]) }
+  claim every necklace in necklaces { necklace.is_unmoved_if_still() }
+  claim every i, now in necklaces { now.has_no_new_rest_elsewhere(old necklaces[i]) }
 
   moving = moving_ones(necklaces)
+  move(edit necklaces, moving)
+  for at, i in moving {
+    invariant every j, now in necklaces { moving[at..].has(j) or now.is_unmoved_if_still() }
+    invariant are_the_same(necklaces, old necklaces) and are_in_chains(necklaces)
+    invariant every j, now in necklaces { now.has_no_new_rest_elsewhere(old necklaces[j]) }
+
+    necklaces[i].watch(tick_seconds)
+    if necklaces[i].hook is none {
+      try_to_hook(edit necklaces, i)
+    } else {
+      drop_if_loose(edit necklaces, i)
+    }
+  }
+}
+
+// The physics of one tick. Nothing settles, hooks on or is dropped here.
+fn move(edit necklaces: List<Necklace>, moving: [Size]) {
+  proved require are_in_chains(necklaces) and has_whole_chains(moving, necklaces)
+  proved require every necklace in necklaces { necklace.is_unmoved_if_still() }
+  claim have_only_moved(moving, necklaces, old necklaces)
+  claim are_the_same(necklaces, old necklaces)
+  claim every i, now in necklaces { identical(now.settled, old necklaces[i].settled) }
+
   surroundings = moving.map(i => necklaces[i].cord.surroundings())
   for _ in 0..steps_a_tick {
     invariant have_only_moved(moving, necklaces, old necklaces)
@@ -65,34 +77,26 @@ pub fn tick(edit necklaces: List<Necklace>) {
       pull_on_hook(edit necklaces, i)
     }
   }
-
-  for at, i in moving {
-    invariant every j, now in necklaces { moving[at..].has(j) or is_where_it_settled(now) }
-    invariant are_the_same(necklaces, old necklaces) and are_in_chains(necklaces)
-    invariant every j, now in necklaces { rests_in_place(now, old necklaces[j]) }
-
-    necklaces[i].watch(tick_seconds)
-    if necklaces[i].hook is some(hook) {
-      if not is_hung(necklaces[hook.onto]) { necklaces[i].set_hook(none) }
-    } else {
-      try_to_catch(edit necklaces, i)
-    }
-  }
 }
 
 // The chains are as they were, and the necklaces that aren't `moving` are where they settled.
 spec fn have_only_moved(moving: [Size], now: [Necklace], before: [Necklace]) -> Bool {
   now.size == before.size and every i in 0..now.size {
-    now[i].carrier() == before[i].carrier() and (moving.has(i) or is_where_it_settled(now[i]))
+    now[i].carrier() == before[i].carrier() and (moving.has(i) or now[i].is_unmoved_if_still())
+  }
+}
+
+// Each that's `moving` is one of the necklaces, and any that it hangs from is moving too.
+spec fn has_whole_chains(moving: [Size], necklaces: [Necklace]) -> Bool {
+  every i in moving {
+    i < necklaces.size and (if necklaces[i].carrier() is some(above) { moving.has(above) })
   }
 }
 
 // Necklaces at rest are left alone, but a chain moves for as long as any of its links does.
 fn moving_ones(necklaces: [Necklace]) -> List<Size> {
   proved require are_in_chains(necklaces)
-  claim every i in result {
-    i < necklaces.size and (if necklaces[i].carrier() is some(above) { result.has(above) })
-  }
+  claim has_whole_chains(result, necklaces)
 
   var moves = necklaces.map(necklace => not necklace.is_still())
   for i, necklace in reverse necklaces {
@@ -127,9 +131,10 @@ fn pull_on_hook(edit necklaces: List<Necklace>, i: Size) {
   necklaces[hook.onto].nudge(hook.their_bead, -pull)
 }
 
-fn is_hung(necklace: Necklace) -> Bool {
-  if necklace.is_flying() { return false }
-  necklace.hook is not none or is_over_a_rail(necklace.cord.points)
+// A link is dropped once the necklace above it has come down.
+fn drop_if_loose(edit necklaces: List<Necklace>, i: Size) {
+  hook = necklaces[i].hook else return
+  if not necklaces[hook.onto].is_hanging() { necklaces[i].set_hook(none) }
 }
 
 // A necklace carries just one other, so each chain has one tail, at its very end.
@@ -156,8 +161,7 @@ pub fn tails(necklaces: [Necklace]) -> List<Tail> {
 
     bead = necklace.tail() else continue
     at = necklace.cord.points[bead]
-    dangles = necklace.hook is not none or (necklace.settled is not none and is_hung(necklace))
-    if is_free[i] and dangles and at.y < street.ground - least_headroom {
+    if is_free[i] and necklace.can_take_link() and at.y < street.ground - least_headroom {
       found.push(Tail { necklace: i, bead, at })
     }
   }
@@ -167,20 +171,22 @@ pub fn tails(necklaces: [Necklace]) -> List<Tail> {
 
 fn Tail.offset_from(self, point: Vector) -> F64 { (@at.x - point.x).hypot(@at.y - point.y) }
 
-// A falling loop catches on an earlier necklace's tail if that comes within its opening.
-fn try_to_catch(edit necklaces: List<Necklace>, i: Size) {
+// A falling loop hooks onto an earlier necklace's tail if that comes within its opening.
+fn try_to_hook(edit necklaces: List<Necklace>, i: Size) {
   proved require are_in_chains(necklaces)
   claim are_the_same(necklaces, old necklaces) and are_in_chains(necklaces)
   claim every j, now in necklaces {
     identical(now.cord, old necklaces[j].cord)
       and (now.settled is none or identical(now.settled, old necklaces[j].settled))
-      and (if is_where_it_settled(old necklaces[j]) { is_where_it_settled(now) })
+      and (if (old necklaces[j]).is_unmoved_if_still() { now.is_unmoved_if_still() })
   }
 
   falling = necklaces[i]
   middle = falling.cord.middle()
-  if falling.is_flying() or middle.z < 0.0 or middle.y > street.ground - least_headroom { return }
-  if is_hung(falling) or falling.has_given_way { return }
+  if middle.z < 0.0 or middle.y > street.ground - least_headroom or not falling.can_hook_on() {
+    return
+  }
+
   within_reach = tails(necklaces).filter(tail => {
     tail.necklace < i and tail.offset_from(middle) < falling.opening
   })
