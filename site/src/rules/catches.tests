@@ -2,26 +2,17 @@ import ./beads
 import ./necklace { Hook }
 import ./solids
 import ./tally
+import ./throws { let_fly, step_alone }
 import ./twirl { Twirl }
 import ./vector { Vector }
 
 const railing = street.balconies[0].railing
 const post = Vector { x: railing.posts[1], y: railing.rail - 22.0 }
-
-fn thrown(seconds: F64, aim: Vector) -> Necklace {
-  twirl = Twirl { seconds }
-  points = twirl.shape().map(bead => bead + Vector { x: 300.0, y: 500.0, z: 200.0 })
-  Necklace(beads.strand(0), points, twirl.opening(), aim)
-}
-
-fn step(edit necklace: Necklace) {
-  necklace.step(necklace.cord.surroundings())
-  necklace.watch(1.0 / 480.0)
-}
+const shoulder = Vector { x: 300.0, y: 500.0, z: 200.0 }
 
 fn at_rest(seconds: F64, aim: Vector) -> Necklace {
-  var necklace = thrown(seconds, aim)
-  while not necklace.is_still() { step(edit necklace) }
+  var necklace = let_fly(seconds, aim, shoulder)
+  while not necklace.is_still() { step_alone(edit necklace) }
   necklace
 }
 
@@ -61,11 +52,14 @@ test "a loop that's thrown under the balcony holds nothing" {
 }
 
 test "a ringer doesn't count until it has settled" {
-  var necklace = thrown(1.0, post)
-  while not ironwork.encloses(necklace.cord.points, railing.post_at(post.x)) { step(edit necklace) }
+  var necklace = let_fly(1.0, post, shoulder)
+  while not ironwork.encloses(necklace.cord.points, railing.post_at(post.x)) {
+    step_alone(edit necklace)
+  }
+
   while not necklace.is_still() {
     expect catch_of(necklace) is none
-    step(edit necklace)
+    step_alone(edit necklace)
   }
 
   expect points(catch_of(necklace)) == 100

@@ -118,9 +118,7 @@ fn drag_after(swinging_seconds: F64) -> F64 {
 }
 
 // Only a loop that's falling loose can hook onto a tail.
-pub fn Necklace.can_hook_on(self) -> Bool {
-  not (@is_flying() or @has_given_way or @is_hanging())
-}
+pub fn Necklace.can_hook_on(self) -> Bool { not (@is_flying() or @has_given_way or @is_hanging()) }
 
 // The bead on which another necklace can catch. A link's is opposite its own hook, even while it's
 // swinging. Any other's is its lowest on the street's side of the ironwork.

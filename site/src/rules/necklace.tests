@@ -1,5 +1,5 @@
 import ./street
-import ./twirl { Twirl }
+import ./throws { let_fly, step_alone }
 
 const railing = street.balconies[0].railing
 
@@ -17,14 +17,11 @@ test "each bead keeps its place on the string, from the hand until it's at rest"
   x: i8,
   y: u8,
 ) {
-  twirl = Twirl { seconds: F64(hundredths) / 100.0 }
-  in_hand = twirl.shape().map(point => point + Vector { x: 300.0, y: 505.0, z: 200.0 })
   aim = Vector { x: railing.posts[1] + F64(x), y: railing.rail - 60.0 + F64(y) }
-  var necklace = Necklace(beads.strand(0), in_hand, twirl.opening(), aim)
+  var necklace = let_fly(F64(hundredths) / 100.0, aim, Vector { x: 300.0, y: 505.0, z: 200.0 })
   while not necklace.is_still() {
     before = necklace.cord.points
-    necklace.step(necklace.cord.surroundings())
-    necklace.watch(cord.step_seconds)
+    step_alone(edit necklace)
     expect reshuffle(before, necklace.cord.points) < cord.spacing / 2.0
   }
 }

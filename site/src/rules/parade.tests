@@ -1,8 +1,6 @@
-const first_post = Vector { x: 470.0, y: 368.0 }
+import ./throws { run }
 
-fn run(edit parade: Parade, seconds: Int, frames_a_second: Int = 60) {
-  for _ in 0..seconds * frames_a_second { parade.advance(1.0 / F64(frames_a_second)) }
-}
+const first_post = Vector { x: 470.0, y: 368.0 }
 
 fn throw(edit parade: Parade, aim: Vector) {
   parade.start_twirling()

@@ -1,7 +1,6 @@
-import ./beads
 import ./catches { Kind }
 import ./tally { tally_of }
-import ./twirl { Twirl }
+import ./throws { let_fly }
 
 const railing = street.balconies[1].railing
 const post = Vector { x: railing.posts[0], y: railing.rail - 22.0 }
@@ -15,9 +14,7 @@ fn launch(
   aim: Vector,
   from: Vector = Vector { x: 700.0, y: 500.0, z: 200.0 },
 ) {
-  twirl = Twirl { seconds }
-  points = twirl.shape().map(bead => bead + from)
-  necklaces.push(Necklace(beads.strand(necklaces.size), points, twirl.opening(), aim))
+  necklaces.push(let_fly(seconds, aim, from, number: necklaces.size))
 }
 
 // Returns how many seconds it took.

@@ -1,4 +1,5 @@
 import ./parade { Parade }
+import ./throws { run }
 import ./vector { Vector }
 
 test "the wishes move along the street from night to night" {
@@ -30,18 +31,14 @@ test "the nights follow each other, with Friday after Mardi Gras" {
     == ["Saturday", "Sunday", "Lundi Gras", "Mardi Gras", "Friday"]
 }
 
-fn run(edit parade: Parade, seconds: Int) {
-  for _ in 0..seconds * 10 { parade.advance(0.1) }
-}
-
 // Each throw has settled before the next.
 fn after_throws(aims: [(F64, F64)]) -> Parade {
   var parade = Parade()
   for (x, y) in aims {
     parade.start_twirling()
-    run(edit parade, 1)
+    run(edit parade, 1, frames_a_second: 10)
     parade.release(Vector { x, y })
-    run(edit parade, 3)
+    run(edit parade, 3, frames_a_second: 10)
   }
 
   parade
