@@ -1,5 +1,5 @@
 import test_tabs { BrowserTab, css, wait }
-import ./rides { Ride, open_title, start_ride }
+import ./rides { Ride, open_title, paint_at, start_ride }
 
 with test_tabs
 
@@ -72,34 +72,61 @@ test "the last necklace is announced, and no more can be thrown" {
   }
 }
 
-// The least box round a line of gold words, in the window's pixels.
-data Line { left: Int, right: Int, top: Int, bottom: Int }
+// A box in the window's pixels.
+data Patch { left: Int, right: Int, top: Int, bottom: Int }
 
-// The lines of words over the first balcony, from the top. The ride mustn't have any confetti.
-fn lines_of_words(ride: Ride, from: Int, to: Int) -> List<Line> {
-  var lines = List<Line>()
-  for y in 240..=324 by 4 {
-    for x in from..to by 3 {
-      color = ride.tab.color_at(css("canvas"), F64(x), F64(y))
-      if color.r < 200 or color.g < 160 or color.b > 65 { continue }
-      if lines.last() is some(line) and line.bottom >= y - 4 {
-        lines[lines.size - 1] = Line {
-          ..line,
-          left: min(line.left, x),
-          right: max(line.right, x),
-          bottom: y,
-        }
-      } else {
-        lines.push(Line { left: x, right: x, top: y, bottom: y })
-      }
+// The least box round this one and one that's further down.
+fn Patch.joined_to(self, lower: Patch) -> Patch {
+  Patch {
+    ..self,
+    left: min(@left, lower.left),
+    right: max(@right, lower.right),
+    bottom: lower.bottom,
+  }
+}
+
+// Scans every fourth row of a part of the window, and gives the extent of each one's ink.
+fn inked_rows(tab: BrowserTab, part: Patch, is_ink: fn((Int, Int, Int)) -> Bool) -> List<Patch> {
+  var rows = List<Patch>()
+  for y in part.top..part.bottom by 4 {
+    var inked = List<Int>()
+    for x in part.left..part.right by 3 {
+      if is_ink(paint_at(tab, F64(x), F64(y))) { inked.push(x) }
+    }
+
+    if inked.last() is some(right) {
+      rows.push(Patch { left: inked[0], right, top: y, bottom: y })
+    }
+  }
+
+  rows
+}
+
+// The lines of gold words over the first balcony, from the top. The ride mustn't have any confetti.
+fn lines_of_words(ride: Ride, from: Int, to: Int) -> List<Patch> {
+  part = Patch { left: from, right: to, top: 240, bottom: 325 }
+  var lines = List<Patch>()
+  for row in inked_rows(ride.tab, part, ((r, g, b)) => r >= 200 and g >= 160 and b <= 65) {
+    if lines.last() is some(line) and line.bottom == row.top - 4 {
+      lines[lines.size - 1] = line.joined_to(row)
+    } else {
+      lines.push(row)
     }
   }
 
   lines
 }
 
+// The least box round all the words of this color in a part of the window, if there are any.
+fn words_in(tab: BrowserTab, ink: (Int, Int, Int), part: Patch) -> Patch? {
+  rows = inked_rows(tab, part, paint => paint == ink)
+  var words = try rows.first()
+  for row in rows { words = words.joined_to(row) }
+  words
+}
+
 // How wide "Ringer! +100" is depends on the device's fonts.
-fn is_one_ringer(line: Line) -> Bool { 135 < line.right - line.left < 215 }
+fn is_one_ringer(line: Patch) -> Bool { 135 < line.right - line.left < 215 }
 
 test "the words for a catch that's behind the float are wholly in the window" {
   set_time_limit(120s)
@@ -131,28 +158,13 @@ test "the words for an older catch make way for the newest" {
   expect lines[1].bottom == 324
 }
 
-// The least box round some words of this color in a part of the window, if there are any.
-fn words_in(tab: BrowserTab, ink: (Int, Int, Int), part: Line) -> Line? {
-  var found: Line? = none
-  for y in part.top..part.bottom by 4 {
-    for x in part.left..part.right by 3 {
-      color = tab.color_at(css("canvas"), F64(x), F64(y))
-      if (color.r, color.g, color.b) != ink { continue }
-      line = found else Line { left: x, right: x, top: y, bottom: y }
-      found = Line { ..line, left: min(line.left, x), right: max(line.right, x), bottom: y }
-    }
-  }
-
-  found
-}
-
 const granted_ink = (93, 240, 172)
 const lost_ink = (255, 157, 157)
 
 // Where the first balcony's wish is announced.
-fn frieze_of(ride: Ride) -> Line {
+fn frieze_of(ride: Ride) -> Patch {
   middle = ride.across(570.0).to_int_clamped()
-  Line { left: max(middle - 130, 0), right: max(middle + 130, 260), top: 444, bottom: 504 }
+  Patch { left: max(middle - 130, 0), right: max(middle + 130, 260), top: 444, bottom: 504 }
 }
 
 test "the last post's ringer and the wish that it grants are both announced, apart" {
@@ -168,7 +180,7 @@ test "the last post's ringer and the wish that it grants are both announced, apa
   wish = words_in(ride.tab, granted_ink, frieze_of(ride)) else panic("no wish is announced")
   expect F64(wish.left + wish.right).is_near(2.0 * ride.across(570.0), 30.0)
   post = ride.across(670.0).to_int_clamped()
-  ringer = words_in(ride.tab, (255, 201, 51), Line {
+  ringer = words_in(ride.tab, (255, 201, 51), Patch {
     left: post - 130,
     right: post + 130,
     top: 290,
@@ -223,5 +235,5 @@ test "choosing a night on the title screen announces no wish" {
   tab.click("Lundi Gras")
   wait(300ms)
   expect rides.sign_at(tab, 395.0, 304.0) == "gold, with a tick"
-  expect words_in(tab, granted_ink, Line { left: 270, right: 530, top: 444, bottom: 504 }) is none
+  expect words_in(tab, granted_ink, Patch { left: 270, right: 530, top: 444, bottom: 504 }) is none
 }

@@ -22,8 +22,7 @@ test "a throw that's in the air counts after a skip, and a tie isn't a new best"
   var ride = start_ride()
   for verdict in ["Your best ride yet!", "Your best is 100."] {
     ride.throw_at(670.0, 365.0)
-    ride.tab.click("Pause")
-    ride.tab.click("Skip to the end")
+    ride.skip_to_end(until: :chosen)
     expect ride.advice() == "On to the end of the street!"
     ride.tab.press("space")
     expect ride.figures() == ["0", "35"]

@@ -1,5 +1,5 @@
 import test_tabs { BrowserTab, css, wait }
-import ./rides { Ride, open_title, start_ride }
+import ./rides { Device, Ride, lift_up, open_title, press_at, start_ride }
 
 with test_tabs
 
@@ -192,30 +192,18 @@ fn go_to(tab: BrowserTab, way: Way) -> (Text, F64, F64) {
   (css(panel), (button.x + 12.0).round(), (button.y + button.height / 2.0).round())
 }
 
-// Presses and lets go at this place in the window.
-fn click_at(tab: BrowserTab, target: Str, x: F64, y: F64, is_touch: Bool) {
-  box = tab.bounding_box(target)
-  if is_touch {
-    tab.finger_down(target, x - box.x, y - box.y)
-    tab.finger_up()
-  } else {
-    tab.point_at(target, x - box.x, y - box.y)
-    tab.pointer_down()
-    tab.pointer_up()
-  }
-}
-
 test "however a click starts a ride, just the presses in half a second and 30 pixels do nothing" {
   set_time_limit(120s)
-  (way, is_touch) = (each(Way.all), each(false, true))
-  tab = open_title(is_touch: is_touch)
+  (way, device) = (each(Way.all), each(Device.all))
+  tab = open_title(is_touch: device == :finger)
   tab.resize(600, 760)
   tab.set_frame_rate(4)
 
   // Otherwise a panel may still be sliding in, and the click lands a little off its mark.
   tab.set_reduced_motion(true)
   (panel, x, y) = go_to(tab, way)
-  click_at(tab, panel, x, y, is_touch)
+  press_at(tab, device, panel, x, y)
+  lift_up(tab, device)
   var left = 36
   for (later, across, down, throws) in [
     (0ms, -10.0, 0.0, false),
@@ -226,7 +214,8 @@ test "however a click starts a ride, just the presses in half a second and 30 pi
     (20ms, -29.0, 0.0, true),
   ] {
     wait(later)
-    click_at(tab, css("canvas"), x + across, y + down, is_touch)
+    press_at(tab, device, css("canvas"), x + across, y + down)
+    lift_up(tab, device)
     if throws { left -= 1 }
     expect (across, down, Ride { tab }.figures()[1]) == (across, down, "{left}")
   }

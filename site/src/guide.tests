@@ -1,5 +1,5 @@
 import test_tabs { becomes_true, css, wait }
-import ./rides { Ride, decorated_ride, start_ride }
+import ./rides { Ride, decorated_ride, paint_at, paint_of, start_ride }
 
 with test_tabs
 
@@ -13,13 +13,9 @@ const cafe: List<Text> = [
 
 const hotel: List<Text> = ["Hotel Magnolia", "1 ringer · 100 points", "A chain of 3! · Not granted"]
 
-// Whether there's a pink bead where the hotel's ringer hangs, with the hotel in the
-// middle.
+// Whether there's a pink bead where the hotel's ringer hangs, with the hotel in the middle.
 fn shows_pink_beads(ride: Ride) -> Bool {
-  List.filled_by(10, i => 184.0 + 2.0 * F64(i)).any(y => {
-    color = ride.tab.color_at(css("canvas"), 388.0, y)
-    (color.r, color.g, color.b) == (255, 133, 200)
-  })
+  List.filled_by(10, i => paint_at(ride.tab, 388.0, 184.0 + 2.0 * F64(i))).has(paint_of(:pink))
 }
 
 test "the results add up the ride, and the tour shows each decorated balcony with its beads" {
@@ -179,8 +175,7 @@ test "a ride with no throws ends by itself, and its tour says that there's nothi
 test "a button that's still held at the end of the street doesn't jam the next ride" {
   set_time_limit(120s)
   var ride = start_ride()
-  ride.tab.click("Pause")
-  ride.tab.click("Skip to the end")
+  ride.skip_to_end(until: :chosen)
   ride.tab.key_down("space")
   wait(10s)
   ride.tab.key_up("space")
@@ -192,8 +187,7 @@ test "a button that's still held at the end of the street doesn't jam the next r
 test "Space that's still held at the end of the street doesn't close the results" {
   set_time_limit(120s)
   ride = start_ride()
-  ride.tab.click("Pause")
-  ride.tab.click("Skip to the end")
+  ride.skip_to_end(until: :chosen)
   ride.tab.key_down("space")
   expect becomes_true(15s, () => ride.tab.is_visible("Stroll back down the street"))
   ride.tab.key_repeat("space")

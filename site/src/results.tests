@@ -1,19 +1,9 @@
 import test_tabs { BrowserTab, becomes_true, css, wait }
-import ./rides { start_ride }
+import ./rides { Device, Ride, lift_up, press_at, shows_results, start_ride, stroll_back }
 
 with test_tabs
 
-const stroll = "Stroll back down the street"
-
-fn shows_results(tab: BrowserTab) -> Bool { tab.is_visible(stroll) }
 fn shows_tour(tab: BrowserTab) -> Bool { tab.is_visible("Previous balcony") }
-
-// Returns in the frame that opens the results.
-fn skip_to_results(tab: BrowserTab) {
-  tab.click("Pause")
-  tab.click("Skip to the end")
-  expect becomes_true(15s, () => shows_results(tab))
-}
 
 test "a press that was meant for one more throw doesn't wipe the ride" {
   set_time_limit(120s)
@@ -26,9 +16,7 @@ test "a press that was meant for one more throw doesn't wipe the ride" {
   expect ride.tab.texts(css("dialog .score")) == ["150 points"]
 
   wait(300ms)
-  panel = ride.tab.bounding_box(css("dialog"))
-  ride.tab.point_at(css("dialog"), 460.0 - panel.x, 535.0 - panel.y)
-  ride.tab.pointer_down()
+  press_at(ride.tab, :mouse, css("dialog"), 460.0, 535.0)
   wait(2s)
   ride.tab.pointer_up()
   expect ride.tab.texts(css("dialog .score")) == ["150 points"]
@@ -41,7 +29,7 @@ test "a press that was meant for one more throw doesn't wipe the ride" {
 test "the results take no key at first, but don't wait when they're opened again" {
   set_time_limit(120s)
   tab = start_ride().tab
-  skip_to_results(tab)
+  Ride { tab }.skip_to_end(until: :shown)
   for key in ["space", "enter", "escape"] {
     wait(300ms)
     tab.press(key)
@@ -61,7 +49,7 @@ test "on a phone, the results take no tap at first" {
   set_time_limit(120s)
   ride = start_ride(is_touch: true)
   ride.tab.resize(390, 800)
-  skip_to_results(ride.tab)
+  ride.skip_to_end(until: :shown)
   wait(1s)
   tap = Press.pointer(:finger, :ride_button)
   press_down(ride.tab, tap, places_of_targets(ride.tab))
@@ -88,22 +76,21 @@ test "three wishes make a Friend of the Krewe, and Friday is the next night afte
     ride.throw_at(1460.0, y)
   }
 
-  skip_to_results(ride.tab)
+  ride.skip_to_end(until: :shown)
   wait(900ms)
   click = Press.pointer(:mouse, :next_button)
   press_down(ride.tab, click, places_of_targets(ride.tab))
   let_go(ride.tab, click)
   expect ride.tab.texts(css("dialog .night, dialog h2, dialog .totals p"))
     == ["Mardi Gras", "Friend of the Krewe", "3 of 14 wishes", "625 points"]
-  expect ride.tab.texts(css("dialog button")) == [stroll, "Ride again", "Next night"]
+  expect ride.tab.texts(css("dialog button")) == [stroll_back, "Ride again", "Next night"]
   wait(1100ms)
   ride.tab.click("Next night")
   expect ride.tab.texts(css(".hud dd")) == ["0", "36", "0"]
-  skip_to_results(ride.tab)
+  ride.skip_to_end(until: :shown)
   expect ride.tab.texts(css("dialog .night")) == ["Friday"]
 }
 
-type Device = mouse | finger
 type Target = stroll_button | ride_button | next_button | outside
 type Press = key(Text) | pointer(Device, Target)
 
@@ -119,12 +106,8 @@ fn press_down(tab: BrowserTab, press: Press, places: [(F64, F64)]) {
   match press {
     :key(key) => tab.key_down(key)
     :pointer(device, target) => {
-      surface = css(if shows_results(tab) { "dialog" } else { "canvas" })
-      box = tab.bounding_box(surface)
-      (x, y) = (places[Int(target)].0 - box.x, places[Int(target)].1 - box.y)
-      if device == :finger { return tab.finger_down(surface, x, y) }
-      tab.point_at(surface, x, y)
-      tab.pointer_down()
+      (x, y) = places[Int(target)]
+      press_at(tab, device, css(if shows_results(tab) { "dialog" } else { "canvas" }), x, y)
     }
   }
 }
@@ -132,8 +115,7 @@ fn press_down(tab: BrowserTab, press: Press, places: [(F64, F64)]) {
 fn let_go(tab: BrowserTab, press: Press) {
   match press {
     :key(key) => tab.key_up(key)
-    :pointer(:mouse, _) => tab.pointer_up()
-    :pointer(:finger, _) => tab.finger_up()
+    :pointer(device, _) => lift_up(tab, device)
   }
 }
 
@@ -159,13 +141,12 @@ test "any press does nothing if it begins before the wait is over, and works if 
   tab = start_ride(is_touch: true).tab
   tab.resize(340, 600)
   tab.set_frame_rate(4)
-  skip_to_results(tab)
+  Ride { tab }.skip_to_end(until: :shown)
   places = places_of_targets(tab)
   wait(2s)
   tab.click("Ride again")
   for start in Start.all {
-    tab.click("Pause")
-    tab.click("Skip to the end")
+    Ride { tab }.skip_to_end(until: :chosen)
     if start == :before {
       press_down(tab, press, places)
 
@@ -186,12 +167,14 @@ test "any press does nothing if it begins before the wait is over, and works if 
 
     wait(1400ms)
     if start == :at_last_moment { press_down(tab, press, places) }
-    expect tab.is_disabled(stroll)
+    expect tab.is_disabled(stroll_back)
       and tab.is_disabled("Ride again")
       and tab.is_disabled("Next night")
     wait(100ms)
     let_go_late(tab, press)
-    expect tab.is_focused(stroll) and tab.is_enabled("Ride again") and tab.is_enabled("Next night")
+    expect tab.is_focused(stroll_back)
+      and tab.is_enabled("Ride again")
+      and tab.is_enabled("Next night")
 
     press_down(tab, press, places)
     let_go(tab, press)

@@ -69,7 +69,28 @@ pub fn Ride.figures(self) -> List<Text> { @tab.texts(css(".hud .score dd, .hud .
 // The score, and the wishes that are granted.
 pub fn Ride.standing(self) -> List<Text> { @tab.texts(css(".hud .score dd, .hud .wishes dd")) }
 
-table paint_of(color: Color) -> (Int, Int, Int) {
+pub type Device = mouse | finger
+
+// Presses this place in the window, and holds it. `surface` is the element that's there.
+pub fn press_at(tab: BrowserTab, device: Device, surface: Str, x: F64, y: F64) {
+  box = tab.bounding_box(surface)
+  if device == :finger { return tab.finger_down(surface, x - box.x, y - box.y) }
+  tab.point_at(surface, x - box.x, y - box.y)
+  tab.pointer_down()
+}
+
+pub fn lift_up(tab: BrowserTab, device: Device) {
+  if device == :finger { tab.finger_up() } else { tab.pointer_up() }
+}
+
+// The red, green and blue that the canvas has at this place in the window.
+pub fn paint_at(tab: BrowserTab, x: F64, y: F64) -> (Int, Int, Int) {
+  pixel = tab.color_at(css("canvas"), x, y)
+  (pixel.r, pixel.g, pixel.b)
+}
+
+// The beads' colors are typed out here, and not imported, so that a change to them is noticed.
+pub table paint_of(color: Color) -> (Int, Int, Int) {
   :purple => (179, 102, 255)
   :green  => (37, 224, 138)
   :gold   => (255, 210, 63)
@@ -90,11 +111,7 @@ pub fn color_of(pixel: TestColor) -> Color? {
 // How the sign looks whose middle is at this place in the window.
 pub fn sign_at(tab: BrowserTab, x: F64, y: F64) -> Text {
   board = tab.color_at(css("canvas"), x + 100.0, y - 17.0)
-  has_tick = [114.0, 122.0, 130.0].any(off => {
-    badge = tab.color_at(css("canvas"), x + off, y - 9.0)
-    (badge.r, badge.g, badge.b) == (11, 122, 69)
-  })
-
+  has_tick = [114.0, 122.0, 130.0].any(off => paint_at(tab, x + off, y - 9.0) == (11, 122, 69))
   if board.r > 240 and board.g > 200 and board.b < 150 and has_tick { return "gold, with a tick" }
   if board.r < 100 and board.g < 60 and board.b > 120 and not has_tick {
     "plain"
@@ -108,11 +125,22 @@ pub fn Ride.sign(self) -> Text { sign_at(@tab, @across(570.0), 304.0) }
 
 pub fn Ride.advice(self) -> Text { @tab.texts(css(".advice")).join("") }
 
-// Returns once the results are ready to take a press.
-pub fn Ride.skip_to_end(self) {
+pub const stroll_back = "Stroll back down the street"
+
+pub fn shows_results(tab: BrowserTab) -> Bool { tab.is_visible(stroll_back) }
+
+// How far a skip has got. The results are `shown` in the frame that opens them, and are `ready`
+// once they'll take a press.
+pub type Skip = chosen | shown | ready
+
+pub fn Ride.skip_to_end(self, until: Skip = :ready) {
   @tab.click("Pause")
   @tab.click("Skip to the end")
-  expect becomes_true(15s, () => @tab.is_enabled("Stroll back down the street"))
+  match until {
+    :chosen => {}
+    :shown => expect becomes_true(15s, () => shows_results(@tab))
+    :ready => expect becomes_true(15s, () => @tab.is_enabled(stroll_back))
+  }
 }
 
 // Leaves three ringers, a link and three drapes on the first balcony, a miss in the road, and a

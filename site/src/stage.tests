@@ -1,5 +1,6 @@
 import test_tabs { css, wait }
-import ./rides { Ride, color_of, start_ride }
+import ./rides { Ride, color_of, paint_at, paint_of, start_ride }
+import ./rules/beads { Color }
 import ./rules/necklace { Necklace }
 import ./rules/parade { Parade }
 import ./rules/vector { Vector }
@@ -23,8 +24,7 @@ test "a post's gilt tip is drawn where the rules have it" {
   wait(100ms)
 
   // The first post is 470 along the street and 346 down, and the window begins at -100.
-  tip = tab.color_at(css("canvas"), 570.0, 349.0)
-  expect (tip.r, tip.g, tip.b) == (255, 201, 51)
+  expect paint_at(tab, 570.0, 349.0) == (255, 201, 51)
 }
 
 test "the first necklace hangs from the rider's hand, with its medallion at the bottom" {
@@ -32,8 +32,7 @@ test "the first necklace hangs from the rider's hand, with its medallion at the 
   wait(100ms)
 
   // The hand is at (342, 573), and the loop hangs 92 below it.
-  medallion = tab.color_at(css("canvas"), 344.0, 666.0)
-  expect (medallion.r, medallion.g, medallion.b) == (179, 102, 255)
+  expect paint_at(tab, 344.0, 666.0) == paint_of(:purple)
 }
 
 test "the necklace in the hand is drawn with its beads in their order" {
@@ -42,8 +41,8 @@ test "the necklace in the hand is drawn with its beads in their order" {
 
   // Beads 2 to 8 run down the loop's left side, seven apart. Each color has its own amount of red.
   reds = List.filled_by(7, i => tab.color_at(css("canvas"), 337.0, 585.0 + 7.0 * F64(i)).r)
-  (purple, green, gold, pearl) = (179, 37, 255, 246)
-  expect reds == [green, green, gold, gold, pearl, purple, purple]
+  colors: List<Color> = [:green, :green, :gold, :gold, :pearl, :purple, :purple]
+  expect reds == colors.map(color => paint_of(color).0)
 }
 
 // A ride on the page, and the same ride played by the rules alone, which says where the beads are.

@@ -1,5 +1,5 @@
 import test_tabs { BrowserTab, css, wait }
-import ../rides { sign_at, start_ride }
+import ../rides { paint_at, paint_of, sign_at, start_ride }
 import ../rules/street
 
 test "a sign is on its own house, clear of every post, railing and other sign" {
@@ -20,15 +20,12 @@ fn picture_at(tab: BrowserTab, x: F64, y: F64) -> Text {
   var seen = Set<(Int, Int, Int)>()
   for across in -12..=12 by 2 {
     for down in -12..=12 by 2 {
-      color = tab.color_at(css("canvas"), x - 119.0 + F64(across), y + F64(down))
-      seen.add((color.r, color.g, color.b))
+      seen.add(paint_at(tab, x - 119.0 + F64(across), y + F64(down)))
     }
   }
 
   rail = (255, 243, 214)
-  green = (37, 224, 138)
-  aqua = (63, 220, 245)
-  purple = (179, 102, 255)
+  (green, aqua, purple) = (paint_of(:green), paint_of(:aqua), paint_of(:purple))
   match (seen.has(rail), seen.has(green), seen.has(aqua), seen.has(purple)) {
     (true, true, false, false) => "posts"
     (false, true, true, false) => "chain"
