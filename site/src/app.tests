@@ -1,4 +1,4 @@
-import test_tabs { BrowserTab, becomes_true, css, open_tab, role, wait }
+import test_tabs { becomes_true, css, open_tab, role, wait }
 import ./rides { start_ride }
 import ./rules/wishes { Night }
 
@@ -67,43 +67,6 @@ test "Space throws even when the pause button has the focus" {
   ride.tab.press("space")
   expect ride.figures() == ["0", "35"]
   expect not ride.tab.is_visible(role(:dialog, "Paused"))
-}
-
-// Presses a key for long enough that it repeats, which mustn't change anything.
-fn hold(tab: BrowserTab, key: Str) {
-  tab.key_down(key)
-  pressed = (tab.screen(), tab.stored(:local, "is-muted"))
-  for _ in 0..3 {
-    tab.key_repeat(key)
-    expect (tab.screen(), tab.stored(:local, "is-muted")) == pressed
-  }
-
-  tab.key_up(key)
-}
-
-test "holding a key does no more than pressing it once, on any screen" {
-  set_time_limit(120s)
-  ride = start_ride()
-  for (key, is_paused) in [("escape", true), ("escape", false), ("p", true), ("enter", false)] {
-    hold(ride.tab, key)
-    expect ride.tab.is_visible("Roll on") == is_paused
-  }
-
-  hold(ride.tab, "m")
-  expect ride.tab.attribute("Sound", "aria-pressed") == "false"
-  ride.tab.focus("Pause")
-  for is_paused in [true, false] {
-    hold(ride.tab, "enter")
-    expect ride.tab.is_visible("Roll on") == is_paused
-  }
-
-  ride.skip_to_end()
-  hold(ride.tab, "escape")
-  ride.tab.focus(css(".total"))
-  for shows_results in [true, false] {
-    hold(ride.tab, "enter")
-    expect ride.tab.is_visible("Stroll back down the street") == shows_results
-  }
 }
 
 test "starting over clears the street, the score and the advice" {

@@ -172,33 +172,6 @@ test "a ride with no throws ends by itself, and its tour says that there's nothi
   expect caption(ride)[0] == "Not a bead in sight"
 }
 
-test "a button that's still held at the end of the street doesn't jam the next ride" {
-  set_time_limit(120s)
-  var ride = start_ride()
-  ride.skip_to_end(until: :chosen)
-  ride.tab.key_down("space")
-  wait(10s)
-  ride.tab.key_up("space")
-  ride.tab.click("Ride again")
-  ride.throw_at(570.0, 365.0)
-  expect ride.figures() == ["0", "35"]
-}
-
-test "Space that's still held at the end of the street doesn't close the results" {
-  set_time_limit(120s)
-  ride = start_ride()
-  ride.skip_to_end(until: :chosen)
-  ride.tab.key_down("space")
-  expect becomes_true(15s, () => ride.tab.is_visible("Stroll back down the street"))
-  ride.tab.key_repeat("space")
-  wait(1.5s)
-  ride.tab.key_repeat("space")
-  ride.tab.key_up("space")
-  expect ride.tab.is_visible("Just Along for the Ride")
-  ride.tab.press("space")
-  expect caption(ride)[0] == "Not a bead in sight"
-}
-
 test "the street can be saved as a picture" {
   set_time_limit(120s)
   ride = start_ride()

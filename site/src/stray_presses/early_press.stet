@@ -2,7 +2,7 @@
 // was meant for the ride, however late it's let go.
 import browser
 
-const wait = 1.5s
+const wait_time = 1.5s
 
 type Source = key(name: Text) | pointer(id: Int)
 
@@ -21,7 +21,7 @@ pub action begin_wait() {
   restart if running
 
   @timely = Set<Source>()
-  await sleep(wait)
+  await sleep(wait_time)
   @ended_at = Event("ready").time_stamp
 }
 
