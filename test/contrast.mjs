@@ -2,7 +2,7 @@
 // In high contrast, which takes the colors away, the chosen night and the tour's map can be read.
 import assert from "node:assert/strict";
 import { setTimeout as sleep } from "node:timers/promises";
-import { withBrowser } from "./browser.mjs";
+import { withBrowser } from "./helpers/browser.mjs";
 
 // This runs in the page. It gives the share of each match that stands out from its panel by being
 // much lighter or darker, so a difference of color alone counts for nothing.
@@ -77,16 +77,8 @@ async function tryMap(page) {
   await expectMap(page, 1, [0]);
 }
 
-await withBrowser(async (open) => {
+await withBrowser(async (visit) => {
   for (const contrast of ["light", "dark"]) {
-    for (const attempt of [tryNights, tryMap]) {
-      const page = await open({ width: 1000, height: 760, contrast });
-      await attempt(page).catch((error) => {
-        console.error(`${contrast} high contrast: ${error.message}`);
-        process.exitCode = 1;
-      });
-
-      await page.close();
-    }
+    for (const steps of [tryNights, tryMap]) await visit({ width: 1000, height: 760, contrast }, steps);
   }
 });

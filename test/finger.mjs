@@ -1,39 +1,33 @@
 #!/usr/bin/env node
 // A finger can play a whole ride on a phone with large text, and on one that's zoomed.
 import assert from "node:assert/strict";
-import { withBrowser } from "./browser.mjs";
-import { check } from "./faults.mjs";
+import { withBrowser } from "./helpers/browser.mjs";
+import { checkLayout } from "./helpers/layout.mjs";
 
 async function playByFinger(page, ringers) {
-  await check(page, "title");
+  await checkLayout(page, "title");
   await page.tap("Mardi Gras");
   await page.startRide();
   await page.pass(2);
   for (let i = 0; i < ringers; i++) await page.throwAt(i < 6 ? 670 : 1090, i < 6 ? 365 : 155);
   await page.pass(3);
   assert.deepEqual(await page.texts(".hud .score dd"), [(100 * ringers).toLocaleString("en-US")]);
-  await check(page, "ride");
+  await checkLayout(page, "ride");
   await page.tap("Pause");
-  await check(page, "pause");
+  await checkLayout(page, "pause");
   await page.skipToEnd();
   assert.deepEqual(await page.texts("dialog .night"), ["Mardi Gras"]);
-  await check(page, "results");
+  await checkLayout(page, "results");
   await page.tap("Stroll back down the street");
-  await check(page, "tour");
+  await checkLayout(page, "tour");
   await page.tap("Ride again");
   assert.deepEqual(await page.texts(".hud dd"), ["0", "36", "0"]);
 }
 
-await withBrowser(async (open) => {
+await withBrowser(async (visit) => {
   for (const [width, height, font] of [[390, 800, 24], [360, 740, 24], [800, 390, 24], [260, 533, 16]]) {
     for (const ringers of [1, 10]) {
-      const page = await open({ width, height, font });
-      await playByFinger(page, ringers).catch((error) => {
-        console.error(`${width} by ${height}, font ${font}: ${error.message}`);
-        process.exitCode = 1;
-      });
-
-      await page.close();
+      await visit({ width, height, font }, (page) => playByFinger(page, ringers));
     }
   }
 });

@@ -1,8 +1,8 @@
 #!/usr/bin/env node
 // Every screen fits every window and font size that README.md allows. Set WINDOWS to try more.
 import assert from "node:assert/strict";
-import { withBrowser } from "./browser.mjs";
-import { check } from "./faults.mjs";
+import { withBrowser } from "./helpers/browser.mjs";
+import { checkLayout } from "./helpers/layout.mjs";
 
 // The smallest windows that README.md allows, and others from there up. Most are near those limits.
 function drawWindows(count) {
@@ -23,19 +23,14 @@ async function checkEverywhere(page, screen) {
   const { width, height, font } = page;
   for (const size of drawWindows(Number(process.env.WINDOWS ?? 80))) {
     await page.resize(...size);
-    await check(page, screen);
+    await checkLayout(page, screen);
   }
 
   await page.resize(width, height, font);
 }
 
 // Each screen has its longest words: records, a score in the thousands, and the longest name.
-async function tryEveryWindow(open) {
-  const record = { wishes: 14, score: 4800 };
-  const nights = ["friday", "saturday", "sunday", "lundi_gras", "mardi_gras"];
-  const records = JSON.stringify({ by_night: nights.map((night) => [night, record]) });
-  const stored = { "best-score": "4800", "night-records": records };
-  const page = await open({ width: 1000, height: 760, stored });
+async function tryEveryScreen(page) {
   assert.deepEqual(await page.texts(".nights small"), Array(5).fill("14 wishes 4,800 points"));
   await page.tap("Lundi Gras");
 
@@ -57,7 +52,10 @@ async function tryEveryWindow(open) {
   await checkEverywhere(page, "results");
   await page.tap("Stroll back down the street");
   await checkEverywhere(page, "tour");
-  await page.close();
 }
 
-await withBrowser(tryEveryWindow);
+const record = { wishes: 14, score: 4800 };
+const nights = ["friday", "saturday", "sunday", "lundi_gras", "mardi_gras"];
+const records = JSON.stringify({ by_night: nights.map((night) => [night, record]) });
+const stored = { "best-score": "4800", "night-records": records };
+await withBrowser((visit) => visit({ width: 1000, height: 760, stored }, tryEveryScreen));

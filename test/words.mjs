@@ -1,7 +1,7 @@
 #!/usr/bin/env node
-// The words for a catch or a wish are inside the window, and nothing on top of the street hides them.
+// The callouts are inside the window, and nothing on top of the street hides them.
 import assert from "node:assert/strict";
-import { withBrowser } from "./browser.mjs";
+import { withBrowser } from "./helpers/browser.mjs";
 
 // This runs in the page. After each frame, it compares the words that were painted with the page.
 function watchWords() {
@@ -45,56 +45,61 @@ function watchWords() {
   };
 }
 
-// Returns how many frames each message was painted in.
-async function watchRide(open, [width, height, font], ride) {
-  const page = await open({ width, height, font });
+// Starts a ride and plays it. Returns how many frames each callout was painted in.
+async function watchRide(page, play) {
   await page.startRide();
   await page.run(watchWords);
-  await ride(page);
+  await play();
   const { frames, faults } = await page.run(() => seen);
-  for (const fault of new Set(faults)) {
-    console.error(`${width} by ${height}, font ${font}: ${fault}`);
-    process.exitCode = 1;
-  }
-
-  await page.close();
+  for (const fault of new Set(faults)) page.report(fault);
   return frames;
 }
 
-await withBrowser(async (open) => {
-  const frames = await watchRide(open, [800, 390, 16], async (page) => {
+async function ringBehindScore(page) {
+  const frames = await watchRide(page, async () => {
     await page.pass(12);
     await page.throwAt(910, 155);
     await page.pass(5);
-    assert.deepEqual(await page.texts(".hud .score dd"), ["100"]);
-    assert.match((await page.texts(".advice"))[0], /^A ringer at Hotel Magnolia/);
   });
 
-  // The words last for 1.8 seconds, and don't go early.
-  assert.deepEqual(frames, { "Ringer! +100": 18 });
+  assert.deepEqual(await page.texts(".hud .score dd"), ["100"]);
+  assert.match((await page.texts(".advice"))[0], /^A ringer at Hotel Magnolia/);
 
-  const drape = await watchRide(open, [1000, 760, 16], async (page) => {
+  // A callout lasts for 1.8 seconds, and this one doesn't go early.
+  assert.deepEqual(frames, { "Ringer! +100": 18 });
+}
+
+async function drapeRail(page) {
+  const frames = await watchRide(page, async () => {
     await page.pass(1);
     await page.throwAt(620, 365);
     await page.pass(5);
-    assert.deepEqual(await page.texts(".hud .score dd"), ["25"]);
   });
 
-  assert.deepEqual(drape, { "Drape +25": 18 });
+  assert.deepEqual(await page.texts(".hud .score dd"), ["25"]);
+  assert.deepEqual(frames, { "Drape +25": 18 });
+}
 
-  // A wish is granted, and then throws go all over the window while the advice comes and goes.
-  for (const size of [[800, 390, 16], [533, 260, 16], [740, 360, 24], [360, 740, 24]]) {
-    const messages = await watchRide(open, size, async (page) => {
-      await page.pass(2);
-      for (const x of [470, 570, 670]) await page.throwAt(x, 365);
-      for (let i = 0; i < 20; i++) {
-        const [across, down] = [[0.99, 0.4, 0.9, 0.1, 0.7][i % 5], [0.2, 0.48, 0.2, 0.8][i % 4]];
-        await page.throwInWindow({ x: across * page.width, y: down * page.height });
-      }
+// A wish is granted, and then throws go all over the window while the advice comes and goes.
+async function throwAllOver(page) {
+  const frames = await watchRide(page, async () => {
+    await page.pass(2);
+    for (const x of [470, 570, 670]) await page.throwAt(x, 365);
+    for (let i = 0; i < 20; i++) {
+      const [across, down] = [[0.99, 0.4, 0.9, 0.1, 0.7][i % 5], [0.2, 0.48, 0.2, 0.8][i % 4]];
+      await page.throwInWindow({ x: across * page.width, y: down * page.height });
+    }
 
-      await page.pass(4);
-    });
+    await page.pass(4);
+  });
 
-    for (const message of ["Ringer! +100", "Wish granted!", "Miss"]) assert.ok(messages[message]);
+  for (const callout of ["Ringer! +100", "Wish granted!", "Miss"]) assert.ok(frames[callout], callout);
+}
+
+await withBrowser(async (visit) => {
+  await visit({ width: 800, height: 390 }, ringBehindScore);
+  await visit({ width: 1000, height: 760 }, drapeRail);
+  for (const [width, height, font] of [[800, 390, 16], [533, 260, 16], [740, 360, 24], [360, 740, 24]]) {
+    await visit({ width, height, font }, throwAllOver);
   }
 });

@@ -55,9 +55,6 @@ function findFaults() {
   return faults;
 }
 
-export async function check(page, screen) {
-  for (const fault of await page.run(findFaults)) {
-    console.error(`${page.width} by ${page.height}, font ${page.font}, ${screen}: ${fault}`);
-    process.exitCode = 1;
-  }
+export async function checkLayout(page, screen) {
+  for (const fault of await page.run(findFaults)) page.report(`${screen}: ${fault}`);
 }

@@ -49,7 +49,8 @@ function holdFrames() {
   };
 }
 
-// Runs `script`, which is given a function that opens the page.
+// Runs `script`, which is given `visit(device, steps)`. That opens the page, takes the steps on it and
+// closes it. An error in the steps is reported, and the script goes on to its next visit.
 export async function withBrowser(script) {
   const server = createServer(serve).listen(0, "127.0.0.1");
   await once(server, "listening");
@@ -60,8 +61,14 @@ export async function withBrowser(script) {
   const chromium = spawn(program, flags, { stdio: ["ignore", "ignore", "ignore", "pipe", "pipe"] });
   const exited = once(chromium, "exit");
   const send = connect(chromium);
+  async function visit(device, steps) {
+    const page = await Page.open(send, `http://127.0.0.1:${server.address().port}/`, device);
+    await steps(page).catch((error) => page.report(error.stack));
+    await page.close();
+  }
+
   try {
-    await script((device) => Page.open(send, `http://127.0.0.1:${server.address().port}/`, device));
+    await script(visit);
   } finally {
     send("Browser.close").catch(() => {});
     await exited;
@@ -80,6 +87,7 @@ class Page {
     const { targetId } = await send("Target.createTarget", { url: "about:blank", browserContextId });
     const { sessionId } = await send("Target.attachToTarget", { targetId, flatten: true });
     const page = new Page();
+    page.contrast = contrast;
     page.send = (method, params) => send(method, params, sessionId);
     page.close = () => send("Target.disposeBrowserContext", { browserContextId });
     await page.send("Page.enable");
@@ -100,6 +108,13 @@ class Page {
     await page.until(() => document.querySelector("canvas") && isWaitingForFrame());
     await page.pass(0.2);
     return page;
+  }
+
+  // Says what's wrong and on what device, and makes the script fail when it ends.
+  report(fault) {
+    const theme = this.contrast ? `, ${this.contrast} high contrast` : "";
+    console.error(`${this.width} by ${this.height}, font ${this.font}${theme}: ${fault}`);
+    process.exitCode = 1;
   }
 
   // Calls a function in the page.
