@@ -21,7 +21,7 @@ pub fn Callout.new(news: News, necklaces: [Necklace]) -> Callout {
     :necklace(i) => spot_of(necklaces[i].cord.middle())
     :balcony(i) => {
       railing = street.balconies[i].railing
-      Spot { x: (railing.left + railing.right) / 2.0, y: railing.rail + 175.0 }
+      Spot { x: railing.middle(), y: railing.rail + 175.0 }
     }
   }
 

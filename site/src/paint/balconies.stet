@@ -3,25 +3,24 @@
 import browser
 import math { pi }
 import ../rules/camera { spot_of }
-import ../rules/ironwork { Post, Railing }
-import ../rules/street { balcony_depth, frieze_height, railing_height }
+import ../rules/ironwork { Post, Railing, frieze_height, railing_height }
+import ../rules/street { balcony_depth }
 import ../rules/vector { Vector }
 import ./colors { iron }
 import ./pen { Pen, add_circle, box, glow, line, stroke }
 
 pub fn draw_floor(pen: Pen, railing: Railing) {
-  front = railing.rail + railing_height
+  front = railing.floor()
   back = spot_of(Vector { y: front, z: -balcony_depth }).y
-  width = railing.right - railing.left
-  box(pen, "#6b4a5e", railing.left, back, width, front - back)
-  box(pen, "rgb(15 5 35 / 0.22)", railing.left, front, width, frieze_height + 6.0)
+  box(pen, "#6b4a5e", railing.left, back, railing.width(), front - back)
+  box(pen, "rgb(15 5 35 / 0.22)", railing.left, front, railing.width(), frieze_height + 6.0)
 }
 
 pub fn draw_ironwork(pen: Pen, railing: Railing) {
-  floor = railing.rail + railing_height
-  draw_lace(pen, railing, floor)
+  floor = railing.floor()
+  draw_lace(pen, railing)
   draw_frieze(pen, railing, floor + 7.0)
-  box(pen, iron, railing.left - 3.0, floor, railing.right - railing.left + 6.0, 8.0)
+  box(pen, iron, railing.left - 3.0, floor, railing.width() + 6.0, 8.0)
   line(pen, iron, 4.0, [(railing.left, floor), (railing.left, railing.rail)])
   line(pen, iron, 4.0, [(railing.right, floor), (railing.right, railing.rail)])
   line(pen, iron, 6.0, [(railing.left, railing.rail), (railing.right, railing.rail)])
@@ -32,20 +31,20 @@ pub fn draw_ironwork(pen: Pen, railing: Railing) {
 
 // The middles of equal panels that fill the railing, and the width of each.
 fn panels(railing: Railing, about: F64) -> (List<F64>, F64) {
-  count = ((railing.right - railing.left) / about).round().to_int_clamped(1, 99)
-  width = (railing.right - railing.left) / F64(count)
+  count = (railing.width() / about).round().to_int_clamped(1, 99)
+  width = railing.width() / F64(count)
   (List.filled_by(count, i => railing.left + width * (F64(i) + 0.5)), width)
 }
 
 // Each panel has two pairs of scrolls, back to back.
-fn draw_lace(pen: Pen, railing: Railing, floor: F64) {
+fn draw_lace(pen: Pen, railing: Railing) {
   (middles, width) = panels(railing, 30.0)
-  (top, bottom) = (railing.rail + 10.0, floor - 6.0)
+  (top, bottom) = (railing.rail + 10.0, railing.floor() - 6.0)
   pen.begin_path()
-  pen.rect(railing.left, top, railing.right - railing.left, bottom - top)
+  pen.rect(railing.left, top, railing.width(), bottom - top)
   for x in middles {
     pen.move_to(x + width / 2.0, railing.rail)
-    pen.line_to(x + width / 2.0, floor)
+    pen.line_to(x + width / 2.0, railing.floor())
     for side in [-1.0, 1.0] {
       for (y, reach) in [(top, 1.0), (bottom, -1.0)] {
         pen.move_to(x, (top + bottom) / 2.0)

@@ -4,7 +4,6 @@ import math { tau }
 import ../callouts/callout { Callout, callout_seconds }
 import ../rules/camera { Spot }
 import ../rules/ironwork { Railing }
-import ../rules/street
 import ./colors
 import ./pen { Pen, box, disc, glow, noise, polygon }
 
@@ -33,10 +32,10 @@ pub fn draw_confetti(pen: Pen, callout: Callout) {
 
 // A balcony's string of bulbs lights up once it's holding a necklace.
 pub fn draw_bulbs(pen: Pen, railing: Railing, is_lit: Bool, seconds: F64) {
-  y = railing.rail + street.railing_height + 4.0
-  count = ((railing.right - railing.left) / 22.0).to_int_clamped(1, 99)
+  y = railing.floor() + 4.0
+  count = (railing.width() / 22.0).to_int_clamped(1, 99)
   for bulb in 0..=count {
-    x = railing.left + (railing.right - railing.left) * F64(bulb) / F64(count)
+    x = railing.left + railing.width() * F64(bulb) / F64(count)
     if is_lit {
       disc(pen, "rgb(255 215 130 / 0.22)", x, y, 8.0 + 1.5 * (seconds * 4.0 + F64(bulb)).sin())
     }
@@ -54,7 +53,7 @@ pub fn draw_sparkle(pen: Pen, at: Spot, seconds: F64) {
 }
 
 pub fn draw_pointers(pen: Pen, railing: Railing) {
-  y = railing.rail + street.railing_height / 2.0
+  y = railing.rail + ironwork.railing_height / 2.0
   for (x, away) in [(railing.left - 8.0, -14.0), (railing.right + 8.0, 14.0)] {
     polygon(pen, colors.gold, [(x, y), (x + away, y - 10.0), (x + away, y + 10.0)])
   }

@@ -82,7 +82,7 @@ fn Scene.draw_signs(self, pen: Pen) {
 }
 
 fn Scene.draw_balconies(self, pen: Pen) {
-  in_view = List.filled_by(street.balconies.size, i => Int(i)).filter(i => {
+  in_view = street.balcony_positions.filter(i => {
     @camera.sees(street.balconies[i].railing.left - 20.0, street.balconies[i].railing.right + 20.0)
   })
 

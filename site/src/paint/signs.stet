@@ -15,14 +15,12 @@ const half_height = 22.0
 const point_height = 8.0
 const border = 2.5
 
-// The middle of the board.
-fn middle_of(railing: Railing) -> (F64, F64) {
-  ((railing.left + railing.right) / 2.0, railing.rail - 86.0)
-}
+// How far above the rail the middle of the board is.
+const hanging_height = 86.0
 
 // All that the sign covers.
 pub fn area_of(railing: Railing) -> Area {
-  (x, y) = middle_of(railing)
+  (x, y) = (railing.middle(), railing.rail - hanging_height)
   Area {
     across: Span { low: x - half_width - border / 2.0, high: x + half_width + border / 2.0 },
     down: Span {
@@ -33,9 +31,8 @@ pub fn area_of(railing: Railing) -> Area {
 }
 
 pub fn draw(pen: Pen, railing: Railing, wish: Wish, is_granted: Bool) {
-  (x, y) = middle_of(railing)
   pen.save()
-  pen.translate(x, y)
+  pen.translate(railing.middle(), railing.rail - hanging_height)
   draw_board(pen, is_granted)
 
   // The words are squeezed if a device's font would run into the picture or the tick.

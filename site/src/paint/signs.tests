@@ -10,7 +10,7 @@ test "a sign is on its own house, clear of every post, railing and other sign" {
     // A post's ornament rises 10 above its tip, and a house's name is below its lowest frieze.
     expect sign.down.high < balcony.railing.post_at(0.0).tip - 10.0
     for above in street.balconies[..i].filter(other => other.house == balcony.house) {
-      expect above.railing.rail + street.railing_height + street.frieze_height < sign.down.low
+      expect above.railing.floor() + ironwork.frieze_height < sign.down.low
     }
   }
 }

@@ -2,6 +2,10 @@
 
 pub const bead_count = 28
 
+// How near a bead's middle can come to a solid. Neighboring beads are much less than twice this
+// apart, so a post or a rail can't slip between two beads.
+pub const clearance = 7.0
+
 // A bead's position on its string.
 pub type Place = Int where 0 <= it < bead_count
 

@@ -1,6 +1,5 @@
 import ./beads
 import ./necklace { Hook }
-import ./solids
 import ./tally
 import ./throws { let_fly, step_alone }
 import ./twirl { Twirl }
@@ -170,7 +169,7 @@ test "a real throw that has settled is a ringer just when it winds round a post"
 fn rests_on_rail(necklace: Necklace) -> Bool {
   necklace.cord.points.any(point => {
     on_rail = Vector { x: point.x.clamp(railing.left, railing.right), y: railing.rail }
-    point.y < railing.rail and point.distance_to(on_rail) < solids.clearance + 0.5
+    point.y < railing.rail and point.distance_to(on_rail) < beads.clearance + 0.5
   })
 }
 

@@ -2,8 +2,8 @@
 //
 // Each step moves the beads on, and then nudges them until the string has its length again and
 // nothing is inside the ironwork. A bead's velocity is how far it went in the last step.
-import ./beads { Place, bead_count }
-import ./solids { Solid, clearance }
+import ./beads { Place, bead_count, clearance }
+import ./solids { Solid }
 import ./vector { Vector }
 
 pub const spacing = 7.0

@@ -1,18 +1,31 @@
-// What it means for a loop of beads to circle a post, or to lie over a rail.
+// The shape of a balcony's ironwork, and what it means for a loop of beads to circle a post or to
+// lie over a rail.
 //
 // Every railing and post stands in the plane z = 0. So both questions are answered from the places
 // where the loop passes through that plane, on its way from the street's side to the house's side
 // or back.
-import ./solids { clearance }
+import ./beads { clearance }
 import ./vector { Vector }
 
 pub const post_height = 44.0
+
+// A balcony's floor is this far below its rail, and a frieze of iron lace hangs below the floor.
+pub const railing_height = 56.0
+pub const frieze_height = 36.0
 
 // A post stands on a rail. y points down, so its tip is less than its foot.
 pub data Post { x: F64, tip: F64, foot: F64 }
 
 // `rail` is the height of the handrail, and `posts` says how far along the street each post is.
 pub data Railing { left: F64, right: F64, rail: F64, posts: List<F64> }
+
+pub fn Railing.width(self) -> F64 { @right - @left }
+
+// How far along the street the balcony's middle is.
+pub fn Railing.middle(self) -> F64 { (@left + @right) / 2.0 }
+
+// The height of the balcony's floor.
+pub fn Railing.floor(self) -> F64 { @rail + railing_height }
 
 pub fn Railing.post_at(self, x: F64) -> Post {
   claim identical(result, Post { x, tip: @rail - 44.0, foot: @rail })

@@ -1,11 +1,8 @@
 // The things in the street that a bead can't pass through.
+import ./beads { clearance }
 import ./ironwork { Railing }
 import ./street
 import ./vector { Vector }
-
-// How near a bead's middle can come to a solid. Neighboring beads are much less than twice this
-// apart, so a post or a rail can't slip between two beads.
-pub const clearance = 7.0
 
 // A box, which may be as thin as a sheet or a rod. `clearance` rounds its edges. `grip` is its
 // friction.
@@ -33,7 +30,7 @@ const everything: List<Solid> =
   [pavement, house_fronts][..] + street.balconies.flat_map(balcony => parts_of(balcony.railing))
 
 fn floor_of(railing: Railing) -> Solid {
-  y = railing.rail + street.railing_height
+  y = railing.floor()
   Solid {
     low: Vector { x: railing.left, y, z: wall },
     high: Vector { x: railing.right, y },
@@ -42,11 +39,10 @@ fn floor_of(railing: Railing) -> Solid {
 }
 
 fn parts_of(railing: Railing) -> List<Solid> {
-  floor = railing.rail + street.railing_height
   var parts: List<Solid> = [
     Solid {
       low: Vector { x: railing.left, y: railing.rail },
-      high: Vector { x: railing.right, y: floor + street.frieze_height },
+      high: Vector { x: railing.right, y: railing.floor() + ironwork.frieze_height },
       grip: 0.6,
     },
     floor_of(railing),

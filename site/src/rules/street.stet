@@ -5,10 +5,6 @@ import ./ironwork { Railing }
 pub const ground = 640.0
 pub const balcony_depth = 52.0
 
-// A balcony's floor is this far below its rail, and a frieze of iron lace hangs below the floor.
-pub const railing_height = 56.0
-pub const frieze_height = 36.0
-
 pub const upper_rail = 180.0
 pub const lower_rail = 390.0
 
@@ -79,6 +75,9 @@ const balcony_margin = 30.0
 pub const houses: List<House> = lay_out_houses()
 pub const balconies: List<Balcony> = lay_out_balconies()
 pub const end: F64 = houses[houses.size - 1].right
+
+// Each position in `balconies`, in order.
+pub const balcony_positions: List<Int> = List.filled_by(balconies.size, i => Int(i))
 
 fn lay_out_houses() -> List<House> {
   var built = List<House>(), right = first_wall

@@ -53,9 +53,7 @@ pub fn decorated(judged: [Catch?]) -> List<Int> {
 
   claim are_along_street(result)
 
-  List
-    .filled_by(street.balconies.size, balcony => Int(balcony))
-    .filter(balcony => judged.any(held => held?.balcony == balcony))
+  street.balcony_positions.filter(balcony => judged.any(held => held?.balcony == balcony))
 }
 
 // Each is one of the street's balconies, and comes later in the street than the one before.

@@ -161,7 +161,4 @@ pub fn Tour.glide(edit self, seconds: F64) {
 
 fn within_street(x: F64) -> F64 { x.clamp(street.houses[0].left, street.end) }
 
-fn middle_of(balcony: Int) -> F64 {
-  railing = street.balconies[balcony].railing
-  (railing.left + railing.right) / 2.0
-}
+fn middle_of(balcony: Int) -> F64 { street.balconies[balcony].railing.middle() }

@@ -54,9 +54,9 @@ pub fn granted(night: Night, necklaces: [Necklace], judged: [Catch?]) -> List<In
   claim tally.are_along_street(result)
   claim every balcony in result { judged.any(held => held?.balcony == balcony) }
 
-  List
-    .filled_by(street.balconies.size, balcony => Int(balcony))
-    .filter(balcony => is_met(wish_of(night, balcony), balcony, necklaces, judged))
+  street.balcony_positions.filter(
+    balcony => is_met(wish_of(night, balcony), balcony, necklaces, judged)
+  )
 }
 
 fn is_met(wish: Wish, balcony: Int, necklaces: [Necklace], judged: [Catch?]) -> Bool {
