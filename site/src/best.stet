@@ -10,7 +10,7 @@ pub live score = @saved.value
 // Whether the latest ride beat all the earlier ones.
 pub var is_new = false
 
-pub fn record(score: Int) {
+pub fn enter_score(score: Int) {
   @is_new = @saved.change(it => {
     is_better = score > it
     it = max(it, score)
@@ -25,6 +25,6 @@ pub live records = @saved_records.value
 // The latest ride, if it set its night's record. Another tab may have beaten it since.
 pub var new_record: Record? = none
 
-pub fn enter(night: Night, ride: Record) {
+pub fn enter_record(night: Night, ride: Record) {
   @new_record = if @saved_records.change(it => it.enter(night, ride)) { ride } else { none }
 }

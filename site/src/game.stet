@@ -91,8 +91,8 @@ fn rehearse(seconds: F64) {
 fn ride(seconds: F64) {
   @parade.advance(seconds)
   if @parade.is_over() {
-    best.record(@tally.score)
-    best.enter(@night, Record { wishes: @granted.size, score: @tally.score })
+    best.enter_score(@tally.score)
+    best.enter_record(@night, Record { wishes: @granted.size, score: @tally.score })
     early_press.begin_wait()
     show_results()
   }

@@ -6,7 +6,7 @@ import ./rules/camera { Camera, Viewport }
 
 with test_tabs
 
-// The ticket's name for the necklace in the hand, going by its beads 2, 3 and 4. They are only in
+// README.md's name for the necklace in the hand, going by its beads 2, 3 and 4. They are only in
 // these places while it hangs straight down, so a necklace that has a name is not being twirled.
 fn held(edit ride: Ride) -> Text {
   ride.pass(0.1)

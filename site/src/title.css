@@ -120,18 +120,18 @@ legend { margin: 0 0 0.5rem; padding: 0; font-size: 0.95rem; font-weight: 400; l
   .keys { display: none; }
 }
 
+/* The rest is for small windows. One may match several of these, and then the later one wins. */
+
+/* A phone, or a laptop's short window, gets a tighter panel. */
 @media (max-width: 43.75em), (max-height: 46.25em) {
   .title { gap: 0.6rem; padding: 1rem 1.2rem; }
   h1 { font-size: 2.1rem; }
   dl { padding-block: 0.4rem; }
 }
 
+/* A phone, either way up, loses the lead. This is in pixels, so that large text alone never does. */
 @media (max-width: 700px), (max-height: 560px) {
   .lead { display: none; }
-}
-
-@media (max-width: 43.75em) {
-  .title { inset: 0.6rem 0.6rem auto; translate: none; width: auto; }
 }
 
 /* A phone on its side has room for two columns, but not for one long one. */
@@ -140,6 +140,7 @@ legend { margin: 0 0 0.5rem; padding: 0; font-size: 0.95rem; font-weight: 400; l
     grid-template-columns: 1fr 1fr;
     align-items: center;
     gap: 0.4rem 1rem;
+    width: min(42rem, 100% - 3rem);
     max-width: 42rem;
     padding: 0.7rem 1rem;
   }
@@ -154,6 +155,7 @@ legend { margin: 0 0 0.5rem; padding: 0; font-size: 0.95rem; font-weight: 400; l
   .best + .keys { grid-column: 1 / -1; }
 }
 
-@media (width > 43.75em) and (max-height: 31.25em) {
-  .title { width: min(42rem, 100% - 3rem); }
+/* A narrow window has no room for the street beside the panel, so the panel goes across its top. */
+@media (max-width: 43.75em) {
+  .title { inset: 0.6rem 0.6rem auto; translate: none; width: auto; }
 }

@@ -28,7 +28,8 @@ const patterns: List<List<Color>> = [
   [:green, :gold, :purple, :gold],
 ]
 
-// The beads of the necklace that's thrown after `number` others, in the order that they're strung.
+// The beads of the necklace at position `number` in the usual queue, in the order that they're
+// strung. A press of Purple can have it thrown sooner or later than that.
 pub fn strand(number: Size) -> List<Bead> {
   claim result.size == bead_count
 
