@@ -15,6 +15,22 @@ test "the title says what each catch is worth, and the rehearsal's throws aren't
   expect tab.texts(css(".hud dd")) == ["0", "36", "0"]
 }
 
+test "README.md's example scores a ringer, for a quick player or a slow one" {
+  set_time_limit(120s)
+  (finding_post, holding) = each((0.5, 0.9), (4.0, 1.1))
+  var ride = start_ride()
+  ride.pass(finding_post)
+  ride.point_at(670.0, 365.0)
+  ride.tab.pointer_down()
+  ride.pass(holding)
+  ride.point_at(670.0, 365.0)
+  ride.tab.pointer_up()
+  expect ride.advice() == "Wide open!"
+  ride.pass(3.0)
+  expect ride.figures() == ["100", "35"]
+    and ride.advice().starts_with("A ringer at Café Lagniappe!")
+}
+
 test "nothing moves or lands while the game is paused" {
   set_time_limit(120s)
   var ride = start_ride()
