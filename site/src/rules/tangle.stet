@@ -100,7 +100,6 @@ fn moving_ones(necklaces: [Necklace]) -> List<Size> {
 
   var moves = necklaces.map(necklace => not necklace.is_still())
   for i, necklace in reverse necklaces {
-    invariant moves.size == necklaces.size
     invariant every j in i + 1..necklaces.size {
       if moves[j] and necklaces[j].carrier() is some(above) { moves[above] }
     }
@@ -110,7 +109,6 @@ fn moving_ones(necklaces: [Necklace]) -> List<Size> {
 
   var found = List<Size>()
   for i, necklace in necklaces {
-    invariant moves.size == necklaces.size
     invariant every j in 0..i {
       if moves[j] { found.has(j) }
     }
@@ -147,7 +145,6 @@ pub fn tails(necklaces: [Necklace]) -> List<Tail> {
 
   var is_free = List.filled(necklaces.size, true)
   for i, necklace in necklaces {
-    invariant is_free.size == necklaces.size
     invariant every j in 0..i {
       if necklaces[j].carrier() is some(above) { above < is_free.size and not is_free[above] }
     }
@@ -157,6 +154,7 @@ pub fn tails(necklaces: [Necklace]) -> List<Tail> {
 
   var found = List<Tail>()
   for i, necklace in necklaces {
+    // No tail that's found is on a necklace that already carries another.
     invariant every tail in found { tail.necklace < necklaces.size and is_free[tail.necklace] }
 
     bead = necklace.tail() else continue
